@@ -1,0 +1,155 @@
+// Drives a script's sessions through one order.
+import tasks
+import ./orders { Order }
+import ./outcome { EngineError, Outcome, Reply, Table }
+import ./script { Script, Step }
+import ./waits { Activity }
+
+// How long to wait for replies before asking the engine who's blocked. This only affects speed.
+const first_patience = 2ms
+const longest_patience = 32ms
+
+// A connection for each session of a script, to a database that has just been set up.
+pub trait Sessions {
+  // Starts a statement, and doesn't wait for it.
+  send(edit self, session: Size, sql: Str) fails EngineError
+
+  // Waits up to `patience` for all the statements in progress, and returns the replies that came.
+  receive(edit self, patience: Duration) -> List<(Size, Reply)> fails EngineError
+
+  // For each session, the others whose locks it's waiting for.
+  blockers(edit self) -> List<List<Size>> fails EngineError
+
+  tables(edit self) -> List<Table> fails EngineError
+}
+
+pub data Trial { order: Order, events: List<Event>, ending: Ending }
+
+pub data StepId { session: Size, step: Size }
+
+pub type Event = answered(StepId, Reply) | blocked(StepId, blockers: List<Size>)
+
+pub type Ending =
+  | finished(Outcome)
+  | impossible(StepId)   // This step was still blocked at its session's next turn.
+  | stuck(List<StepId>)  // These steps had no answer in time.
+  | broken(EngineError)
+
+// Returns none if the task was canceled. Unless the trial finished, steps may still be in progress.
+pub fn run<S: Sessions>(
+  edit sessions: S,
+  script: Script,
+  order: Order,
+  timeout: Duration,
+) -> Trial? {
+  claim if result is some(trial) { trial.order == order }
+
+  var events = List<Event>()
+  steps = script.sessions.map(session => session.steps())
+  ending = drive(edit sessions, steps, order, timeout, edit events) catch e {
+    if tasks.is_canceled() { return none }
+    Ending.broken(e)
+  }
+
+  Trial { order, events, ending }
+}
+
+// One session's way through its steps. It has at most one of them in progress.
+type Progress { steps: List<Step>, sent: Size = 0, replies: List<Reply> = [] }
+  claim @replies.size <= @sent <= @replies.size + 1 and @sent <= @steps.size
+
+fn Progress.is_busy(self) -> Bool { @replies.size < @sent }
+
+// Returns the step to send, or none if the one before it has no answer yet.
+fn Progress.start_next(edit self) -> Step? {
+  require @sent < @steps.size
+
+  // Steps start in their written order, each once, and only when all before it were answered.
+  claim @steps == old @steps and @replies == old @replies
+  claim (result is none) == (@replies.size < old @sent)
+  claim if result is some(step) { step == @steps[@replies.size] }
+  claim @sent == @replies.size + 1
+
+  if @is_busy() { return none }
+  @sent += 1
+  @steps[@sent - 1]
+}
+
+fn Progress.finish(edit self, take reply: Reply) {
+  require @is_busy()
+
+  @replies.push(reply)
+}
+
+fn Progress.activity(self, blockers: [Size]) -> Activity {
+  if @is_busy() {
+    if blockers.is_empty() { :running } else { :waiting(blockers) }
+  } else {
+    if @sent < @steps.size { :ready } else { :finished }
+  }
+}
+
+fn drive<S: Sessions>(
+  edit sessions: S,
+  steps: [List<Step>],
+  order: Order,
+  timeout: Duration,
+  edit events: List<Event>,
+) -> Ending {
+  var progress = steps.map(own => Progress { steps: own })
+  for session in order {
+    step = progress[session].start_next() else return :impossible(latest_step(progress, session))
+    sessions.send(session, step.sql)
+
+    // This step is recorded ahead of any that it releases, whichever reply arrives first.
+    pending = pending_steps(progress).sorted_by(id => id.session != session)
+    settled = settle(edit sessions, edit progress, timeout)
+    for id in pending {
+      if progress[id.session].replies.get(id.step) is some(reply) {
+        events.push(:answered(id, reply))
+      } else if id.session == session and settled?.get(session) is some(:waiting(blockers)) {
+        events.push(:blocked(id, blockers))
+      }
+    }
+
+    if settled is none { return :stuck(pending_steps(progress)) }
+  }
+
+  :finished(Outcome { replies: progress.map(own => own.replies), tables: sessions.tables() })
+}
+
+fn latest_step(progress: [Progress], session: Size) -> StepId {
+  StepId { session, step: progress[session].sent - 1 }
+}
+
+fn pending_steps(progress: [Progress]) -> List<StepId> {
+  var pending = List<StepId>()
+  for session, own in progress {
+    if own.is_busy() { pending.push(latest_step(progress, session)) }
+  }
+
+  pending
+}
+
+// Collects replies until the sessions are settled, or returns none if they aren't in time.
+fn settle<S: Sessions>(
+  edit sessions: S,
+  edit progress: [Progress],
+  timeout: Duration,
+) -> List<Activity>? {
+  deadline = Clock.monotonic() + timeout
+  var patience = first_patience, previous = List<Activity>()
+  loop {
+    for (session, reply) in sessions.receive(patience) { progress[session].finish(reply) }
+    if not progress.any(own => own.is_busy()) { return progress.map(own => own.activity([])) }
+
+    // The engine looks at one session after another, so a single answer may mix two moments.
+    blockers = sessions.blockers()
+    activities = List.filled_by(progress.size, at => progress[at].activity(blockers[at]))
+    if activities == previous and waits.is_settled(activities) { return activities }
+    if Clock.monotonic() >= deadline { return none }
+
+    if activities == previous { patience = min(patience * 2, longest_patience) }
+    previous = activities
+  }
+}
