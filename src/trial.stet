@@ -14,7 +14,7 @@ pub trait Sessions {
   // Starts a statement, and doesn't wait for it.
   send(edit self, session: Size, sql: Str) fails EngineError
 
-  // Waits up to `patience` for all the statements in progress, and returns the replies that came.
+  // Waits up to `patience` for each statement in progress, and returns the replies that came.
   receive(edit self, patience: Duration) -> List<(Size, Reply)> fails EngineError
 
   // For each session, the others whose locks it's waiting for.

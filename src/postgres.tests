@@ -1,0 +1,46 @@
+// These run against a real PostgreSQL. Its lock waits take real time, so test/ has those.
+import shlex
+import server/db
+import server/scenarios { run_command }
+import server/test_db
+import ./script { parse }
+
+with scenarios, db.Pool = db.new_pool()
+
+// Tries the one-step session in the second argument, after the setup in the first.
+fn try_once() -> u8 {
+  some(address) = (settings.postgres("DATABASE_URL") catch _ { none }) else return 2
+  [setup, step] = Env.args() else return 2
+  script = parse("[setup]\n{setup}\n[session a]\n{step}") catch _ { return 2 }
+
+  attempt = Postgres { address, isolation: :serializable, timeout: 5s }.attempt(script, [0])
+  for error in attempt.errors { Console.print(error.message) }
+  if attempt.trial?.ending is some(:finished(outcome)) {
+    for table in outcome.tables {
+      Console.print("{table.name}: {table.rows.map(row => row[0] else "null").join(" ")}")
+    }
+  }
+
+  0
+}
+
+fn printed(setup: Str, step: Str) -> Text {
+  var stdout = ""
+  test_db.run(try_once, [], autostart: false, () => {
+    stdout = run_command(shlex.join([setup, step])).stdout
+    expect test_db.rows("select 1 from pg_namespace where nspname like 'interleave%'").is_empty()
+  })
+
+  stdout
+}
+
+test "a trial gives every table's final rows, and drops its schema" {
+  setup = `create table t as select 'z'; create table "B" (n int)`
+  step = "insert into t select current_setting('transaction_isolation')"
+  expect printed(setup, step) == "\"B\": \nt: serializable z\n"
+}
+
+test "a setup that fails is reported, and its schema is dropped too" {
+  expect printed("begin; select 1/0; commit", "select 1")
+    == "the setup's statement on line 2 failed: division by zero\n"
+}
