@@ -50,6 +50,11 @@ pub fn Session.steps(self) -> List<Step> {
 
 pub fn Script.step_counts(self) -> List<Size> { @sessions.map(session => session.steps().size) }
 
+// A session's only transaction goes by the session's name. Others are numbered, as in "ann#2".
+pub fn Session.transaction_name(self, index: Size) -> Text {
+  if @transactions.size == 1 { @name } else { "{@name}#{index + 1}" }
+}
+
 type Heading = setup | session(Text)
 
 // The body starts on the heading's own line, just after the bracket.
