@@ -37,6 +37,8 @@ pub fn up_to(budget: Size, counts: [Size], seed: Int = 0) -> Orders {
   Orders { remaining: budget, upcoming: first, method }
 }
 
+pub fn Orders.has_more(self) -> Bool { @remaining > 0 and @upcoming is not none }
+
 // Returns the next `size` orders, or as many as are left.
 pub fn Orders.next_batch(edit self, size: Size) -> List<Order> {
   // The budget is never overspent.

@@ -8,7 +8,10 @@
 //
 // Anything else is an error, which aborts its transaction.
 import tasks
+import ./engine { Attempt, Engine }
+import ./orders { Order }
 import ./outcome { EngineError, Reply, Row, Table }
+import ./script { Script }
 import ./trial { Sessions }
 
 const deadlock_timeout = 1s
@@ -26,6 +29,15 @@ pub type Toy {
 }
 
 pub fn Toy.new(sessions: Size) -> Toy { Toy { clients: List.filled(sessions, Client {}) } }
+
+pub data ToyEngine {}
+
+pub ToyEngine is Engine {
+  fn attempt(self, script: Script, order: Order) -> Attempt {
+    var sessions = Toy.new(script.sessions.size)
+    Attempt.of(trial.run(edit sessions, script, order, 5s))
+  }
+}
 
 pub fn done(tag: Str) -> Reply { :done(tag, []) }
 pub fn value(text: Str) -> Reply { :done("SELECT 1", [[Text(text)]]) }
