@@ -55,6 +55,10 @@ pub fn Session.transaction_name(self, index: Size) -> Text {
   if @transactions.size == 1 { @name } else { "{@name}#{index + 1}" }
 }
 
+pub fn Transaction.is_meant_to_commit(self) -> Bool {
+  @steps[@steps.size - 1].role() is not :rolls_back
+}
+
 type Heading = setup | session(Text)
 
 // The body starts on the heading's own line, just after the bracket.
