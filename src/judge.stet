@@ -5,13 +5,13 @@ import ./orders { Order }
 import ./outcome { EngineError, Outcome }
 import ./verdict { SerialRun, Verdict }
 
-pub type Judge { budget: Size, jobs: Size, known: Map<List<Text>, SerialRun> = Map() }
+pub type Judge { budget: Int, jobs: Int, known: Map<List<Text>, SerialRun> = Map() }
 
 // There are no errors if the task was canceled.
 pub data Stopped { errors: List<EngineError> }
 
 // `budget` is the most orderings to go through for one outcome.
-pub fn Judge.new(budget: Size, jobs: Size) -> Judge { Judge { budget, jobs } }
+pub fn Judge.new(budget: Int, jobs: Int) -> Judge { Judge { budget, jobs } }
 
 // `likeliest` is tried first. It usually settles the matter, however many orderings there are.
 pub fn Judge.verdict<E: Engine>(
@@ -70,7 +70,7 @@ fn run_all<E: Engine>(
   engine: E,
   committed: Committed,
   serials: [Serial],
-  jobs: Size,
+  jobs: Int,
 ) -> List<Outcome?> {
   attempts = attempt_all(engine, committed.script, serials.map(serial => serial.order), jobs)
   var errors = List<EngineError>(), outcomes = List<Outcome?>()

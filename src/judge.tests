@@ -3,7 +3,7 @@ import ./replay
 import ./toy { ToyEngine }
 import ./script
 
-fn judged(a: Str, b: Str, order: Str, budget: Size = 100, time: Duration = forever) -> Verdict {
+fn judged(a: Str, b: Str, order: Str, budget: Int = 100, time: Duration = forever) -> Verdict {
   sample = script.parse("[session a]\n{a}\n[session b]\n{b}")
   tried = ToyEngine {}.attempt(sample, replay.parse(sample, order)).trial else panic("it runs")
   :finished(whole) = tried.ending else panic("it finishes")

@@ -22,13 +22,13 @@ pub fn total(counts: [Size]) -> Nat {
 }
 
 // Gives orders one at a time, and never the same one twice.
-pub type Orders { remaining: Size, upcoming: Order?, method: Method }
+pub type Orders { remaining: Int, upcoming: Order?, method: Method }
 
 type Method = in_sequence | at_random(rng: random.Rng, given: Set<Order>)
 
 // Gives every order if the budget allows. Otherwise it gives a random sample, because the first
 // orders in sequence all begin by running whole sessions with nothing beside them.
-pub fn up_to(budget: Size, counts: [Size], seed: Int = 0) -> Orders {
+pub fn up_to(budget: Int, counts: [Size], seed: Int = 0) -> Orders {
   var first = Order()
   for session, count in counts { first.grow_by(count, session) }
 
@@ -40,7 +40,7 @@ pub fn up_to(budget: Size, counts: [Size], seed: Int = 0) -> Orders {
 pub fn Orders.has_more(self) -> Bool { @remaining > 0 and @upcoming is not none }
 
 // Returns the next `size` orders, or as many as are left.
-pub fn Orders.next_batch(edit self, size: Size) -> List<Order> {
+pub fn Orders.next_batch(edit self, size: Int) -> List<Order> {
   // The budget is never overspent.
   claim result.size + @remaining == old @remaining
 

@@ -12,7 +12,7 @@ import ./script { Script }
 // quicker. Jobs only stand idle at the end of a batch.
 const batch_size = 256
 
-pub data Options { budget: Size, serial_budget: Size, jobs: Size, seed: Int }
+pub data Options { budget: Int, serial_budget: Int, jobs: Int, seed: Int }
 
 pub fn explore<E: Engine>(engine: E, script: Script, options: Options) -> Findings {
   counts = script.step_counts()
@@ -32,7 +32,7 @@ pub fn replay<E: Engine>(engine: E, script: Script, options: Options, order: Ord
   search.findings
 }
 
-type Search { findings: Findings, judge: Judge, jobs: Size }
+type Search { findings: Findings, judge: Judge, jobs: Int }
 
 fn Search.new(script: Script, options: Options, take total: Nat) -> Search {
   jobs = if waits_across_schemas(script) { 1 } else { options.jobs }
