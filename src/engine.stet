@@ -15,7 +15,7 @@ pub trait Engine {
 pub data Attempt { trial: Trial? = none, errors: List<EngineError> = [] }
 
 pub fn Attempt.of(take trial: Trial?) -> Attempt {
-  errors: List<EngineError> = if trial?.ending is some(:broken(error)) { [error] } else { [] }
+  errors: List<EngineError> = if trial?.ending is some(:broken(_, error)) { [error] } else { [] }
   Attempt { trial, errors }
 }
 

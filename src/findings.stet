@@ -43,7 +43,7 @@ pub fn Finding.category(self) -> Category {
     (:finished(_), :undecided(_)) => :undecided
     (:impossible(_), _) => :impossible
     (:stuck(_), _) => :stuck
-    (:broken(_), _) => :broken
+    (:broken(_, _), _) => :broken
   }
 }
 

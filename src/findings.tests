@@ -27,12 +27,12 @@ fn conclusion_with(ending: Ending, verdict: Verdict?) -> Conclusion {
 }
 
 test conclusion_with {
-  finished("COMMIT"), :passed([])            => :passed
-  finished("COMMIT"), :flagged(1)            => :flagged
-  finished("COMMIT"), none                   => :inconclusive
-  :impossible(first_step), none              => :passed
-  :stuck([first_step]), none                 => :inconclusive
-  :broken(EngineError { message: "" }), none => :failed
+  finished("COMMIT"), :passed([])                => :passed
+  finished("COMMIT"), :flagged(1)                => :flagged
+  finished("COMMIT"), none                       => :inconclusive
+  :impossible(first_step), none                  => :passed
+  :stuck([first_step]), none                     => :inconclusive
+  :broken([], EngineError { message: "" }), none => :failed
 }
 
 test "an order that wasn't tried, or was impossible, isn't a pass" {

@@ -30,7 +30,7 @@ fn explain(finding: Finding) -> Text {
     :finished(_) => explain_verdict(finding.verdict)
     :impossible(_) => "a session can't take a turn while it waits for a lock"
     :stuck(_) => "the trial couldn't go on within --timeout"
-    :broken(error) => printf.replace_control_chars(error.message)
+    :broken(_, error) => printf.replace_control_chars(error.message)
   }
 }
 

@@ -31,7 +31,7 @@ fn ending_rows(script: Script, ending: Ending) -> List<List<Text>> {
       outcome.tables.map(table => ["(final)", table.name, format_rows(table.rows)])
     :impossible(id) => [step_row(script, id, "still waits at the session's next turn")]
     :stuck(ids) => ids.map(id => step_row(script, id, "no answer in time"))
-    :broken(_) => []
+    :broken(ids, _) => ids.map(id => step_row(script, id, "in progress at the failure"))
   }
 }
 

@@ -31,9 +31,9 @@ pub type Event = answered(StepId, Reply) | blocked(StepId, blockers: List<Size>)
 
 pub type Ending =
   | finished(Outcome)
-  | impossible(StepId)   // This step was still blocked at its session's next turn.
-  | stuck(List<StepId>)  // These steps had no answer in time.
-  | broken(EngineError)
+  | impossible(StepId)                 // This step was still blocked at its session's next turn.
+  | stuck(List<StepId>)                // These steps had no answer in time.
+  | broken(List<StepId>, EngineError)  // The engine failed during these steps.
 
 // Returns none if the task was canceled. Unless the trial finished, steps may still be in progress.
 pub fn run<S: Sessions>(
@@ -45,10 +45,10 @@ pub fn run<S: Sessions>(
   claim if result is some(trial) { trial.order == order }
 
   var events = List<Event>()
-  steps = script.sessions.map(session => session.steps())
-  ending = drive(edit sessions, steps, order, timeout, edit events) catch e {
+  var progress = script.sessions.map(session => Progress { steps: session.steps() })
+  ending = drive(edit sessions, edit progress, order, timeout, edit events) catch e {
     if tasks.is_canceled() { return none }
-    Ending.broken(e)
+    Ending.broken(pending_steps(progress), e)
   }
 
   Trial { order, events, ending }
@@ -91,28 +91,27 @@ fn Progress.activity(self, blockers: [Size]) -> Activity {
 
 fn drive<S: Sessions>(
   edit sessions: S,
-  steps: [List<Step>],
+  edit progress: [Progress],
   order: Order,
   timeout: Duration,
   edit events: List<Event>,
 ) -> Ending {
-  var progress = steps.map(own => Progress { steps: own })
   for session in order {
     step = progress[session].start_next() else return :impossible(latest_step(progress, session))
     sessions.send(session, step.sql)
 
     // This step is recorded ahead of any that it releases, whichever reply arrives first.
     pending = pending_steps(progress).sorted_by(id => id.session != session)
-    settled = settle(edit sessions, edit progress, timeout)
+    (activities, is_settled) = settle(edit sessions, edit progress, timeout)
     for id in pending {
       if progress[id.session].replies.get(id.step) is some(reply) {
         events.push(:answered(id, reply))
-      } else if id.session == session and settled?.get(session) is some(:waiting(blockers)) {
+      } else if id.session == session and activities[session] is :waiting(blockers) {
         events.push(:blocked(id, blockers))
       }
     }
 
-    if settled is none { return :stuck(pending_steps(progress)) }
+    if not is_settled { return :stuck(pending_steps(progress)) }
   }
 
   :finished(Outcome { replies: progress.map(own => own.replies), tables: sessions.tables() })
@@ -131,23 +130,25 @@ fn pending_steps(progress: [Progress]) -> List<StepId> {
   pending
 }
 
-// Collects replies until the sessions are settled, or returns none if they aren't in time.
+// Collects replies, and returns what each session is then doing, and whether they settled in time.
 fn settle<S: Sessions>(
   edit sessions: S,
   edit progress: [Progress],
   timeout: Duration,
-) -> List<Activity>? {
+) -> (List<Activity>, Bool) {
   deadline = Clock.monotonic() + timeout
   var patience = first_patience, previous = List<Activity>()
   loop {
     for (session, reply) in sessions.receive(patience) { progress[session].finish(reply) }
-    if not progress.any(own => own.is_busy()) { return progress.map(own => own.activity([])) }
+    if not progress.any(own => own.is_busy()) {
+      return (progress.map(own => own.activity([])), true)
+    }
 
     // The engine looks at one session after another, so a single answer may mix two moments.
     blockers = sessions.blockers()
     activities = List.filled_by(progress.size, at => progress[at].activity(blockers[at]))
-    if activities == previous and waits.is_settled(activities) { return activities }
-    if Clock.monotonic() >= deadline { return none }
+    if activities == previous and waits.is_settled(activities) { return (activities, true) }
+    if Clock.monotonic() >= deadline { return (activities, false) }
 
     if activities == previous { patience = min(patience * 2, longest_patience) }
     previous = activities

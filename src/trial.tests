@@ -46,12 +46,13 @@ test "a lock that's never released makes a trial stuck, and not impossible" {
   text = "[session a]\nleak x\n[session b]\nadd x{each("", "; get x")}"
   order = orders.up_to(1, parse(text).step_counts()).next_batch(1)[0]
   expect run_toy(text, order).ending == :stuck([id(1, 0)])
+  expect run_toy(text, order).events.last() == Event.blocked(id(1, 0), [0])
 }
 
 test "a crash keeps the steps that led to it" {
   trial = run_toy("[session a]\nget x; crash", [0, 0])
   expect trial.events == [Event.answered(id(0, 0), value("0"))]
-  expect trial.ending == :broken(EngineError { message: "it crashed" })
+  expect trial.ending == :broken([id(0, 1)], EngineError { message: "it crashed" })
 }
 
 test "a canceled trial has no result" {
