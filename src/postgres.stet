@@ -82,17 +82,32 @@ fn Sandbox.set_up(edit self, engine: Postgres, script: Script) {
 }
 
 fn Sandbox.clean_up(edit self, engine: Postgres) {
-  edit observer = @observer else return
+  if @observer is none { return }
   tasks.each(edit @sessions, (_, session) => session.close(engine.address))
-  if observer.is_busy {
-    observer.close(engine.address)
-    observer = engine.connect(@schema)
+
+  // The observer may have been interrupted, or have lost its connection without our noticing.
+  if @observer?.is_busy == true { @replace_observer(engine) }
+  @drop_schema() catch _ {
+    @replace_observer(engine)
+    @drop_schema()
   }
 
+  @close_observer(engine)
+}
+
+fn Sandbox.drop_schema(edit self) {
   // A setup that stopped partway may have left a transaction open.
   if @sessions.is_empty() { _ = @ask("rollback", "ending the setup") }
   _ = @ask("drop schema if exists {@schema} cascade", "dropping it")
-  if @observer is some(last) { last.close(engine.address) }
+}
+
+fn Sandbox.close_observer(self, engine: Postgres) {
+  if @observer is some(observer) { observer.close(engine.address) }
+}
+
+fn Sandbox.replace_observer(edit self, engine: Postgres) {
+  @close_observer(engine)
+  @observer = engine.connect(@schema)
 }
 
 fn Sandbox.ask(edit self, sql: Str, purpose: Str) -> List<Row> {

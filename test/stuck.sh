@@ -1,0 +1,65 @@
+#!/bin/sh
+# Trials that deadlock, hang, break or are interrupted. None may leave anything behind.
+set -eu
+. "$(dirname "$0")/helpers.sh"
+
+write_script() {
+  printf '[setup]\ncreate table t as select 0 as n;\n[session a]\n%s\n[session b]\n%s\n' "$1" "$2" > script
+}
+
+expect_exit 0 "$examples/deadlock.sql" --replay ann,ann,bo,bo,ann,bo,ann,bo
+expect_text 'ERROR 40P01: deadlock detected'
+expect_exit 3 "$examples/deadlock.sql" --replay ann,ann,ann,bo,bo,bo,bo,ann
+expect_counts '1 impossible'
+
+# A slow step isn't a blocked one.
+write_script 'select pg_sleep(0.2); update t set n = 1' 'select n from t'
+expect_exit 0 script
+expect_counts '3 passed'
+
+# This one hangs while it holds a lock that's in the way of dropping the schema.
+write_script 'begin; lock t; select pg_sleep(600); commit' 'select 1'
+expect_exit 3 script --timeout 1s
+expect_counts '5 stuck'
+
+# Whichever session gets the lock first keeps it.
+write_script 'select pg_advisory_lock(1)' 'select pg_advisory_lock(1)'
+expect_exit 3 script --timeout 1s
+expect_counts '2 stuck'
+expect_text 'waits for a'
+
+# Trials that ran side by side would see each other's advisory locks.
+write_script 'select pg_try_advisory_xact_lock(1), pg_sleep(0.1)' 'select 1; select 2'
+expect_exit 0 script
+expect_text '3 orders, 1 distinct outcome'
+
+# A deferrable transaction waits for a snapshot, and not for a lock.
+write_script 'begin; update t set n = 1; commit' 'begin read only deferrable; table t; commit'
+expect_exit 0 script --isolation serializable --replay a,a,b,b,a,b
+expect_text 'b table t waits for a'
+
+write_script 'begin; copy t from stdin; rollback' 'copy t to stdout'
+expect_exit 0 script
+expect_text 'COPY 1 (0)'
+
+# The engine drops one session, and then all of a trial's connections, as it would in a crash.
+write_script 'select pg_terminate_backend(pg_backend_pid())' 'select 1'
+expect_exit 2 script --jobs 1
+expect_counts '1 broken/1 never tried'
+write_script "select pg_terminate_backend(pid, 5000) from $our_sessions order by pid = pg_backend_pid()" 'select 1'
+expect_exit 2 script --jobs 1
+expect_counts '1 broken/1 never tried'
+
+write_script 'begin; lock t; select pg_sleep(600); commit' 'select 1'
+"$PROGRAM" script --timeout 30s > out 2> err &
+running=$!
+for _ in $(seq 100); do
+  [ -z "$(query "select 1 from $our_sessions and wait_event = 'PgSleep'")" ] || break
+  sleep 0.1
+done
+kill -TERM "$running"
+code=0
+wait "$running" || code=$?
+[ "$code" = 143 ] || fail "expected the signal to end it, but got $code"
+expect_counts '5 never tried'
+expect_clean
