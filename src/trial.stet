@@ -89,6 +89,8 @@ fn Progress.activity(self, blockers: [Size]) -> Activity {
   }
 }
 
+spec fn turns_in(order: [Size], session: Int) -> Int { order.count(turn => turn == session) }
+
 fn drive<S: Sessions>(
   edit sessions: S,
   edit progress: [Progress],
@@ -96,9 +98,24 @@ fn drive<S: Sessions>(
   timeout: Duration,
   edit events: List<Event>,
 ) -> Ending {
-  for session in order {
+  proved require every own in progress { own.sent == 0 }
+
+  // Sessions take turns as the order says, and a session's nth turn sends its nth step.
+  claim before send_step(_, target, sent) {
+    order.get(send_step.calls.size) == target
+      and (old progress)[target].steps.get(turns_in(order[..send_step.calls.size], target)) == sent
+  }
+
+  claim if succeeds and result is :finished(_) { send_step.calls.size == order.size }
+
+  for turn, session in order {
+    invariant send_step.calls.size == turn
+    invariant every at, own in progress {
+      own.steps == (old progress)[at].steps and own.sent == turns_in(order[..turn], at)
+    }
+
     step = progress[session].start_next() else return :impossible(latest_step(progress, session))
-    sessions.send(session, step.sql)
+    send_step(edit sessions, session, step)
 
     // This step is recorded ahead of any that it releases, whichever reply arrives first.
     pending = pending_steps(progress).sorted_by(id => id.session != session)
@@ -115,6 +132,11 @@ fn drive<S: Sessions>(
   }
 
   :finished(Outcome { replies: progress.map(own => own.replies), tables: sessions.tables() })
+}
+
+// Every step is sent through here, so that `drive` can make its claim about them.
+fn send_step<S: Sessions>(edit sessions: S, session: Size, step: Step) {
+  sessions.send(session, step.sql)
 }
 
 fn latest_step(progress: [Progress], session: Size) -> StepId {
@@ -136,6 +158,10 @@ fn settle<S: Sessions>(
   edit progress: [Progress],
   timeout: Duration,
 ) -> (List<Activity>, Bool) {
+  claim every at, own in progress {
+    own.steps == (old progress)[at].steps and own.sent == (old progress)[at].sent
+  }
+
   deadline = Clock.monotonic() + timeout
   var patience = first_patience, previous = List<Activity>()
   loop {
