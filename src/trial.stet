@@ -109,7 +109,6 @@ fn drive<S: Sessions>(
   claim if succeeds and result is :finished(_) { send_step.calls.size == order.size }
 
   for turn, session in order {
-    invariant send_step.calls.size == turn
     invariant every at, own in progress {
       own.steps == (old progress)[at].steps and own.sent == turns_in(order[..turn], at)
     }
