@@ -131,13 +131,16 @@ fn Connection.next_reply(edit self) -> Reply? {
   loop {
     message = try @next_message()
     if message.kind == 'E' { @last_error = wire.error_field(message, 'M') }
-    if message.kind == 'G' { @write(wire.refuse_copy()) }
+    if message.kind == 'G' { @refuse_copy() }
     if @reader.add(message) is some(reply) {
       @is_busy = false
       return reply
     }
   }
 }
+
+// The caller's patience may run out at any moment, and a write can't be resumed as a read can.
+fn Connection.refuse_copy(self) { tasks.uncanceled(5s, () => @write(wire.refuse_copy())) }
 
 // Returns the next message of the startup, during which any error is final.
 fn Connection.next_greeting(edit self) -> Message {

@@ -42,6 +42,12 @@ write_script 'begin; copy t from stdin; rollback' 'copy t to stdout'
 expect_exit 0 script
 expect_text 'COPY 1 (0)'
 
+# With many jobs, some requests for input arrive just as a poll for replies runs out of time.
+copies='begin; copy t from stdin; rollback; begin; copy t from stdin; rollback'
+write_script "$copies" "$copies"
+expect_exit 3 script --jobs 10 --budget 150
+expect_counts '150 passed/774 never tried'
+
 # The engine drops one session, and then all of a trial's connections, as it would in a crash.
 write_script 'select pg_terminate_backend(pg_backend_pid())' 'select 1'
 expect_exit 2 script --jobs 1
