@@ -34,8 +34,7 @@ pub fn Judge.verdict<E: Engine>(
     orderings.append(batch)
   }
 
-  // A script that reads the clock or a random number matches nothing, and the engine isn't to
-  // blame.
+  // Repeating the runs catches a script that matches nothing only because it reads the clock.
   is_complete = orders.total(committed.counts()).to_u64() == u64(orderings.size)
   if is_complete { @repeat(engine, committed, orderings) }
   verdict.decide(observed, @runs(engine, committed, orderings), is_complete)

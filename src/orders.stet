@@ -41,8 +41,9 @@ pub fn Orders.has_more(self) -> Bool { @remaining > 0 and @upcoming is not none 
 
 // Returns the next `size` orders, or as many as are left.
 pub fn Orders.next_batch(edit self, size: Int) -> List<Order> {
-  // The budget is never overspent.
-  claim result.size + @remaining == old @remaining
+  // The budget is never overspent, and only the last batch is short.
+  claim result.size + @remaining == old @remaining and (result.is_empty() or @remaining >= 0)
+  claim result.size >= size or not @has_more()
 
   var batch = List<Order>()
   while batch.size < size and @remaining > 0 {

@@ -25,7 +25,7 @@ pub fn Postgres.time_limit(self) -> Duration { max(@timeout, housekeeping_time) 
 
 pub Postgres is Engine {
   fn attempt(self, script: Script, order: Order) -> Attempt {
-    // However a trial ends, it's cleaned up.
+    // However a trial ends, its cleanup runs.
     claim Sandbox.clean_up called
 
     schema = "interleave_{codec.hex(Random.bytes(8))}"
