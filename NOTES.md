@@ -4,6 +4,7 @@
 - **Which engine?** The spec says only "a test engine". This drives any engine that speaks PostgreSQL's protocol and can say who waits for whom.
 - **What's a read?** It's taken to be all that a successful step returns: its rows, in any order, and the count in a tag such as `UPDATE 1`. A step that fails has read nothing.
 - **May a one-at-a-time ordering swap two transactions of one session?** Taken as no, since a session's steps always run in their written order.
+- **Is a gap in a sequence a corruption?** An id that a rolled-back transaction used up changes the final rows, so it's flagged, as the spec's rule allows.
 
 ## Rules that must always hold
 1. My session's steps run in the order I wrote them, and none is skipped or sent twice.
@@ -12,3 +13,18 @@
 4. Every order is counted once, and one that was impossible, stuck or never tried is never a pass.
 5. The order that's printed with an outcome is one that produced it, and I can replay it.
 6. A step that waits never hangs the run, and no trial leaves locks, sessions or tables behind.
+
+## Other rules
+- A run is inconclusive if any order was undecided, stuck or never tried, if none passed, or if a transaction that's written to commit never did, as with a typo. A replay counts only its own order, and doesn't make that last check.
+- Outcomes are distinct if any reply or final row differs, even in a transaction that didn't commit. Each is shown with the first order that gave it, and flagged ones come last.
+- Rows are compared and shown sorted as text, even with `order by`.
+- Impossible orders are run up to the turn that can't be taken, and count against the budget. They're only shown if no other kind was found.
+- A wait only counts as blocked if it's for another session of the same trial. A blocked step's `lock_timeout` isn't waited for while another session could take a turn.
+- A script that mentions `advisory` or `deferrable` runs one trial at a time, since those waits cross schemas.
+- One-at-a-time runs don't count against `--budget`. An outcome that matches none of `--serial-budget` orderings, when there are more, is undecided. So is one in which a `begin` failed.
+- A script is refused if it leaves a transaction open, or has nested, chained or prepared ones. A `copy … from stdin` step fails.
+- A statement outside `begin` … `commit` counts as one transaction, even a `call` or `do` that commits inside.
+- A setup statement that fails stops the search. Setup, cleanup and the tool's own queries each get 30 seconds, or `--timeout` if that's longer.
+- If the engine is gone and a schema can't be dropped, the error names the schema.
+- After an error or a signal, the report so far is still printed. Outcomes that weren't judged yet are undecided.
+- DATABASE_URL may have no option but an `sslmode` that allows a plain connection.
