@@ -51,5 +51,9 @@ test "impossible lengths are refused" {
 test "a damaged reply never panics" (position: u8, byte: u8) {
   var bytes = concat([two_rows, ready])
   bytes[Int(position) % bytes.size] = byte
-  expect (replies_in(bytes).size catch _ { 0 }) <= 1
+  expect (replies_in(bytes).size catch _ { 0 }) <= if byte == 'Z' { 2 } else { 1 }
+}
+
+test "a message whose kind is damaged to Z ends a reply of its own" {
+  expect replies_in(concat(["Z", two_rows[1..], ready])).size == 2
 }
