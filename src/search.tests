@@ -1,6 +1,7 @@
 import ./findings { Category }
+import ./outcome { Outcome, Reply, Row }
 import ./script { parse }
-import ./toy { ToyEngine }
+import ./toy { ToyEngine, done, value }
 
 const usual = Options { budget: 1000, serial_budget: 1000, jobs: 4, seed: 0 }
 const mixed = "[session a]\nbegin; get x; add y; get x; commit\n[session b]\nadd y; add x"
@@ -86,4 +87,130 @@ test "a reader beside a writer is flagged just when a model says so" (reads: Key
   findings = explore(ToyEngine {}, sample, usual)
   expect findings.count(:flagged) == expected
     and findings.count(:passed) == findings.tried - expected
+}
+
+// A slow model of the spec's rule, which shares no code with the judge. It uses up `left`, which
+// has each session's steps with their replies, by trying every session's next transaction in turn.
+fn can_explain(left: [List<(Text, Reply)>], counters: Map<Text, Int>, rows: [Row]) -> Bool {
+  if left.all(steps => steps.is_empty()) {
+    return rows.size == counters.size and counters.all((key, count) => rows.has([key, "{count}"]))
+  }
+
+  for session, steps in left {
+    if steps.is_empty() { continue }
+    end = steps.find_where(((sql, _)) => sql is "commit" | "rollback")
+    size = if steps[0].0 == "begin" and end is some(last) { last + 1 } else { 1 }
+
+    var rest = copy left, after = copy counters, reads_agree = true
+    rest[session] = steps[size..]
+    if steps[size - 1].1 != done("ROLLBACK") {
+      for (sql, reply) in steps[..size] {
+        match sql.words().list() {
+          ["add", key] => after.increment(key)
+          ["get", key] if reply != value("{after.get(key) else 0}") => reads_agree = false
+          else => {}
+        }
+      }
+    }
+
+    if reads_agree and can_explain(rest, after, rows) { return true }
+  }
+
+  false
+}
+
+fn is_serializable(sample: Script, observed: Outcome) -> Bool {
+  left = List.filled_by(sample.sessions.size, session => {
+    steps = sample.sessions[session].steps()
+    List.filled_by(steps.size, at => (steps[at].sql, observed.replies[session][at]))
+  })
+
+  can_explain(left, Map(), observed.tables[0].rows)
+}
+
+// Searches a script, and expects each outcome to have the model's verdict.
+fn explore_beside_model(text: Str, options: Options) -> Findings {
+  sample = parse(text)
+  findings = explore(ToyEngine {}, sample, options)
+  for ending, finding in findings.by_ending {
+    :finished(observed) = ending else continue
+    expect finding.category()
+      == if is_serializable(sample, observed) { Category.passed } else { :flagged }
+  }
+
+  findings
+}
+
+// It takes a's read, b's add, both of c's reads and a's commit in that order. That leaves a's add
+// with 4 places to go.
+test "an anomaly that takes three sessions is found, with a serial budget of just its orderings" {
+  text = """
+    [session a]
+    begin; get x; add y; commit
+    [session b]
+    add x
+    [session c]
+    get x; get y
+    """
+  expect counts(explore_beside_model(text, Options { ..usual, serial_budget: 12 }))
+    == "101 passed, 4 flagged"
+
+  short = explore(ToyEngine {}, parse(text), Options { ..usual, serial_budget: 11 })
+  expect counts(short) == "101 passed, 4 undecided" and short.conclusion() is :inconclusive
+}
+
+test "a deadlock's victim depends on the order, and each outcome is judged by what it committed" {
+  findings = explore_beside_model(
+    """
+      [session a]
+      begin; add x; sleep 1; add y; commit
+      [session b]
+      begin; add y; add x; commit
+      """,
+    usual,
+  )
+  verdicts = findings.by_ending.values().map(finding => finding.verdict)
+  expect verdicts.has(:passed(["a"])) and verdicts.has(:passed(["b"]))
+  expect findings.conclusion() is :passed
+}
+
+test "a budget of exactly the number of orders passes, in several batches, and one less doesn't" {
+  sample = parse(
+    "[session a]\nget x; get x; get x\n[session b]\nget x; get x; get x\n[session c]\nadd x; get x"
+  )
+  whole = explore(ToyEngine {}, sample, Options { ..usual, budget: 560 })
+  expect counts(whole) == "560 passed" and whole.conclusion() is :passed
+
+  short = explore(ToyEngine {}, sample, Options { ..usual, budget: 559 })
+  expect counts(short) == "559 passed" and short.untried().decimal() == "1"
+  expect short.conclusion() is :inconclusive
+}
+
+type Access { adds: Bool, key: Key }
+type Work = alone(Access) | commits(Access, Access) | rolls_back(Access)
+
+fn Access.sql(self) -> Text { "{if @adds { "add" } else { "get" }} {@key.name}" }
+
+fn Work.sql(self) -> Text {
+  match self {
+    :alone(access) => access.sql()
+    :commits(first, second) => "begin; {first.sql()}; {second.sql()}; commit"
+    :rolls_back(access) => "begin; {access.sql()}; rollback"
+  }
+}
+
+test "three sessions get the model's verdicts" (work: [Work; 4], seed: Int) {
+  set_time_limit(120s)
+  text = """
+    [session a]
+    {work[0].sql()}; {work[1].sql()}
+    [session b]
+    {work[2].sql()}
+    [session c]
+    {work[3].sql()}
+    """
+  findings = explore_beside_model(text, Options { ..usual, budget: 40, serial_budget: 12, seed })
+  expect findings.count(:passed) > 0
+  expect findings.count(:passed) + findings.count(:flagged) + findings.count(:impossible)
+    == findings.tried
 }

@@ -32,3 +32,21 @@ without_counts < report | diff - replayed
 
 expect_exit 3 "$examples/write-skew.sql" --isolation serializable --budget 9
 expect_counts '9 passed/61 never tried'
+
+# The seed chooses the sample.
+mv out sample
+expect_exit 3 "$examples/write-skew.sql" --isolation serializable --budget 9 --seed 1
+! cmp -s sample out || fail 'expected another sample'
+
+# This takes three sessions. The deposit and then the audit have to fall between the withdrawal's
+# update and its commit, as they do in 1 of the 20 orders. Three transactions have 6 orderings.
+three=$examples/read-only-anomaly.sql
+expect_exit 1 "$three" --isolation repeatable-read --serial-budget 6
+expect_counts '19 passed/1 flagged'
+expect_text 'gives this (6 tried)'
+expect_text '--replay withdraw,withdraw,deposit,audit,withdraw'
+expect_exit 3 "$three" --isolation repeatable-read --serial-budget 5 \
+  --replay withdraw,withdraw,deposit,audit,withdraw
+expect_counts '1 undecided'
+expect_exit 0 "$three" --isolation serializable --serial-budget 6 --budget 20
+expect_counts '20 passed'
