@@ -2,9 +2,19 @@
 import big { Nat }
 import random
 
+part proofs/sequence
+
 // Whose turn it is at each point. An order names sessions and not steps, so it has no way to put a
 // session's own steps out of sequence.
 pub type Order = List<Size>
+
+pub spec fn turns_in(order: [Size], session: Int) -> Int { order.count(turn => turn == session) }
+
+// Each session has all of its turns, and there are no others.
+pub spec fn is_order(order: [Size], counts: [Size]) -> Bool {
+  every session in order { session < counts.size }
+    and every session, count in counts { turns_in(order, session) == count }
+}
 
 // Four sessions of ten steps already have more orders than an Int can count.
 pub fn total(counts: [Size]) -> Nat {
@@ -22,19 +32,78 @@ pub fn total(counts: [Size]) -> Nat {
 }
 
 // Gives orders one at a time, and never the same one twice.
-pub type Orders { remaining: Int, upcoming: Order?, method: Method }
+pub type Orders {
+  pub readonly remaining: Int,
+  upcoming: Order?,
+  method: Method,
+  pub readonly counts: ProofOnly<List<Size>>,
+  pub readonly drawn: ProofOnly<List<Order>> = proof_only([]),
+}
+  // Each order that's drawn gives every session all of its turns, and none is drawn twice.
+  claim every order in @drawn { is_order(order, @counts) }
+  claim @drawn.all_distinct(order => order)
+
+  // They don't run out until every one has been drawn.
+  claim if @upcoming is none {
+    every order: Order {
+      if is_order(order, @counts) { @drawn.has(order) }
+    }
+  }
+
+  claim if @upcoming is some(next) {
+    is_order(next, @counts) and @method.has_reached(next, @drawn, @counts)
+  }
 
 type Method = in_sequence | at_random(rng: random.Rng, given: Set<Order>)
+
+spec fn Method.has_reached(self, next: Order, drawn: [Order], counts: [Size]) -> Bool {
+  not drawn.has(next) and match self {
+    :in_sequence => every order in drawn { precedes(order, next) } and every order: Order {
+      if is_order(order, counts) and precedes(order, next) { drawn.has(order) }
+    }
+    :at_random(_, given) => every order in drawn { given.has(order) }
+  }
+}
 
 // Gives every order if the budget allows. Otherwise it gives a random sample, because the first
 // orders in sequence all begin by running whole sessions with nothing beside them.
 pub fn up_to(budget: Int, counts: [Size], seed: Int = 0) -> Orders {
-  var first = Order()
-  for session, count in counts { first.grow_by(count, session) }
+  claim result.remaining == budget and result.counts == counts and result.drawn.is_empty()
 
+  first = first_order(counts)
   fits = total(counts).compare(Nat.from_u64(u64(budget))) <= 0
   method: Method = if fits { :in_sequence } else { :at_random(random.new(seed), Set()) }
-  Orders { remaining: budget, upcoming: first, method }
+  Orders { remaining: budget, upcoming: first, method, counts: proof_only(counts) }
+}
+
+fn first_order(counts: [Size]) -> Order {
+  claim is_order(result, counts)
+  claim every other: Order {
+    if is_order(other, counts) { not precedes(other, result) }
+  }
+
+  var first = Order()
+  for session, count in counts {
+    invariant rises_from(first, 0) and every turn in first { turn < session }
+    invariant every earlier in 0..session { turns_in(first, earlier) == counts[earlier] }
+
+    spec before = first
+    first.grow_by(count, session)
+    prove every other in 0..=session {
+      turns_in(first, other) == turns_in(before, other) + if other == session { count } else { 0 }
+    } by {
+      turns_after_run(before, first, session, other)
+    }
+  }
+
+  prove every other: Order {
+    if is_order(other, counts) { not precedes(other, first) }
+  } by {
+    orders_are_permutations(first, other, counts)
+    rising_is_first(first, other)
+  }
+
+  first
 }
 
 pub fn Orders.has_more(self) -> Bool { @remaining > 0 and @upcoming is not none }
@@ -44,27 +113,75 @@ pub fn Orders.next_batch(edit self, size: Int) -> List<Order> {
   // The budget is never overspent, and only the last batch is short.
   claim result.size + @remaining == old @remaining and (result.is_empty() or @remaining >= 0)
   claim result.size >= size or not @has_more()
+  claim @drawn == old @drawn + result and @counts == old @counts
 
   var batch = List<Order>()
   while batch.size < size and @remaining > 0 {
+    invariant @drawn == old @drawn + batch
+
     var order = @upcoming.take() else break
     batch.push(order)
     @remaining -= 1
-    if @method.advance(edit order) { @upcoming = order }
+    if @method.advance(edit order, @drawn, @counts) { @upcoming = order }
+    @drawn = proof_only(@drawn + [batch[batch.size - 1]])
   }
 
   batch
 }
 
 // Returns false if there are no more orders.
-fn Method.advance(edit self, edit order: Order) -> Bool {
+fn Method.advance(
+  edit self,
+  edit order: Order,
+  drawn: ProofOnly<List<Order>>,
+  counts: ProofOnly<List<Size>>,
+) -> Bool {
+  proved require is_order(order, counts) and @has_reached(order, drawn, counts)
+  claim if result {
+    is_order(order, counts) and @has_reached(order, drawn + [old order], counts)
+  }
+
+  claim if not result {
+    every other: Order {
+      if is_order(other, counts) { (drawn + [old order]).has(other) }
+    }
+  }
+
+  spec last = order
   match edit self {
-    :in_sequence => next_permutation(edit order)
+    :in_sequence => {
+      has_next = next_permutation(edit order)
+      proof orders_are_permutations(last, order, counts)
+      prove every other: Order {
+        if is_order(other, counts) {
+          is_permutation(other, last)
+            and (precedes(other, last) or other == last or precedes(last, other))
+        }
+      } by {
+        orders_are_permutations(last, other, counts)
+        permutation_size(other, last)
+        one_precedes(other, last)
+      }
+
+      prove every other in drawn + [last] {
+        if has_next { precedes(other, order) and other != order }
+      } by {
+        precedes_is_transitive(other, last, order)
+      }
+
+      has_next
+    }
     :at_random(rng, given) => {
       given.add(order)
 
       // This ends, since there are more orders than the budget.
-      while given.has(order) { rng.shuffle(edit order) }
+      while given.has(order) {
+        invariant is_permutation(order, last)
+
+        rng.shuffle(edit order)
+      }
+
+      proof orders_are_permutations(last, order, counts)
       true
     }
   }
@@ -72,14 +189,51 @@ fn Method.advance(edit self, edit order: Order) -> Bool {
 
 // Moves to the next order in dictionary order, or returns false at the last.
 fn next_permutation(edit order: Order) -> Bool {
+  claim is_permutation(order, old order)
+  claim if result { precedes(old order, order) }
+
+  // None is skipped.
+  claim every other: Order {
+    if is_permutation(other, old order) and precedes(old order, other) {
+      result and not precedes(other, order)
+    }
+  }
+
+  spec before = order
   for tail in reverse 1..order.size {
+    invariant order == before and falls_from(order, tail - 1)
+
     if order[tail - 1] < order[tail] {
       var larger = order.size - 1
-      while order[larger] <= order[tail - 1] { larger -= 1 }
+      while order[larger] <= order[tail - 1] {
+        invariant tail <= larger < order.size
+        invariant every at in larger + 1..order.size { order[at] <= order[tail - 1] }
+
+        larger -= 1
+      }
+
       order.swap(tail - 1, larger)
+      spec swapped = order
+      prove falls_from(swapped, tail)
       order[tail..].reverse()
+      proof reversed_tail(swapped, order, tail)
+      prove is_permutation(order, before)
+      prove is_least_step(before, order, tail - 1)
+      proof step_precedes(before, order, tail - 1)
+      prove every other: Order {
+        if is_permutation(other, before) and precedes(before, other) { not precedes(other, order) }
+      } by {
+        none_between(before, order, other, tail - 1)
+      }
+
       return true
     }
+  }
+
+  prove every other: Order {
+    if is_permutation(other, before) { not precedes(before, other) }
+  } by {
+    falling_is_last(before, other)
   }
 
   false

@@ -1,6 +1,6 @@
 // Drives a script's sessions through one order.
 import tasks
-import ./orders { Order }
+import ./orders { Order, turns_in }
 import ./outcome { EngineError, Outcome, Reply, Table }
 import ./script { Script, Step }
 import ./waits { Activity }
@@ -88,8 +88,6 @@ fn Progress.activity(self, blockers: [Size]) -> Activity {
     if @sent < @steps.size { :ready } else { :finished }
   }
 }
-
-spec fn turns_in(order: [Size], session: Int) -> Int { order.count(turn => turn == session) }
 
 fn drive<S: Sessions>(
   edit sessions: S,
