@@ -2,29 +2,66 @@
 import big { Nat }
 import random
 
-part proofs/sequence
+part proofs/counting, proofs/sequence
 
 // Whose turn it is at each point. An order names sessions and not steps, so it has no way to put a
 // session's own steps out of sequence.
 pub type Order = List<Size>
 
-pub spec fn turns_in(order: [Size], session: Int) -> Int { order.count(turn => turn == session) }
+pub spec fn turns_in(order: [Int], session: Int) -> Int { order.count(turn => turn == session) }
 
 // Each session has all of its turns, and there are no others.
-pub spec fn is_order(order: [Size], counts: [Size]) -> Bool {
-  every session in order { session < counts.size }
+pub spec fn is_order(order: [Int], counts: [Int]) -> Bool {
+  every session in order { 0 <= session < counts.size }
     and every session, count in counts { turns_in(order, session) == count }
+}
+
+// They're all orders, and no two are the same.
+pub spec fn are_distinct_orders(orders: [Order], counts: [Size]) -> Bool {
+  orders.all_distinct(order => order) and every order in orders { is_order(order, counts) }
+}
+
+pub spec fn has_every_order(orders: [Order], counts: [Size]) -> Bool {
+  every order: Order {
+    if is_order(order, counts) { orders.has(order) }
+  }
+}
+
+pub spec fn order_count(counts: [Int]) -> Int { listing(counts, counts.size).size }
+
+// So to tell whether any order is missing, it's enough to count them.
+pub proof fn counting_is_enough(orders: [Order], counts: [Size]) {
+  require are_distinct_orders(orders, counts)
+  claim orders.size <= order_count(counts)
+  claim if orders.size == order_count(counts) { has_every_order(orders, counts) }
+  claim if has_every_order(orders, counts) and orders.size > 0 {
+    orders.size == order_count(counts)
+  }
+
+  compare_with_listing(orders, counts)
 }
 
 // Four sessions of ten steps already have more orders than an Int can count.
 pub fn total(counts: [Size]) -> Nat {
+  claim result.value() == order_count(counts)
+
   var product = Nat.from_u64(1), placed = u64(0)
-  for count in counts {
-    for turn in 1..=count {
+  for session, count in counts {
+    spec earlier = counts[..session]
+
+    invariant placed == earlier.sum() and product.value() == order_count(earlier)
+
+    proof with_idle_session(earlier)
+    for turn in 1..count + 1 {
+      invariant placed == earlier.sum() + turn - 1
+      invariant product.value() == order_count(earlier + [turn - 1])
+
+      proof with_one_more_turn(earlier, turn)
       placed += 1
       division = product.mul(Nat.from_u64(placed)).div_rem(Nat.from_u64(u64(turn)))
         else panic("turns count from 1")
       product = division.quotient
+      prove product.value() == order_count(earlier + [turn])
     }
   }
 
@@ -40,15 +77,10 @@ pub type Orders {
   pub readonly drawn: ProofOnly<List<Order>> = proof_only([]),
 }
   // Each order that's drawn gives every session all of its turns, and none is drawn twice.
-  claim every order in @drawn { is_order(order, @counts) }
-  claim @drawn.all_distinct(order => order)
+  claim are_distinct_orders(@drawn, @counts)
 
   // They don't run out until every one has been drawn.
-  claim if @upcoming is none {
-    every order: Order {
-      if is_order(order, @counts) { @drawn.has(order) }
-    }
-  }
+  claim if @upcoming is none { has_every_order(@drawn, @counts) }
 
   claim if @upcoming is some(next) {
     is_order(next, @counts) and @method.has_reached(next, @drawn, @counts)
