@@ -1,8 +1,8 @@
 // Cuts a trial down to the transactions that committed, which are all that a verdict is about.
 import ./orders { Order }
 import ./outcome { Outcome, Reply }
-import ./script { Script, Session }
-import ./trial { Event, StepId }
+import ./script { Script, Session, Transaction }
+import ./trial { Event }
 
 // In an *ordering* of these, a session's turn is a whole transaction and not a step.
 pub type Committed {
@@ -13,36 +13,135 @@ pub type Committed {
   pub readonly has_failed_begin: Bool,
   commits: List<List<Commit>>,
 }
+  claim @commits.size == @script.sessions.size
+    and every at, session in @script.sessions { @commits[at].size == session.transactions.size }
 
-type Commit { name: Text, last_step: StepId }
+type Commit { name: Text, last_step: Size }
+
+// The number of steps that come before a session's transaction.
+pub spec fn start_of(transactions: [Transaction], index: Int) -> Int {
+  transactions[..min(max(index, 0), transactions.size)].sum(transaction => transaction.steps.size)
+}
+
+// The part of a session's replies that one of its transactions got.
+pub spec fn replies_to(transactions: [Transaction], replies: [Reply], index: Int) -> [Reply] {
+  (start, end) = (start_of(transactions, index), start_of(transactions, index + 1))
+  if 0 <= start <= end <= replies.size { replies[start..end] } else { [] }
+}
+
+// Which of the first `count` committed: their last step succeeded, and not by rolling back.
+pub spec fn committed_among(transactions: [Transaction], replies: [Reply], count: Int) -> [Int] {
+  range_list(0, count).filter(index => {
+    replies_to(transactions, replies, index).last() is some(:done(tag, _)) and tag != "ROLLBACK"
+  })
+}
+
+// `kept` is just the transactions that committed, in their order, and `reads` just their replies.
+pub spec fn is_committed_part(
+  kept: [Transaction],
+  reads: [Reply],
+  transactions: [Transaction],
+  replies: [Reply],
+) -> Bool {
+  indexes = committed_among(transactions, replies, transactions.size)
+  kept.size == indexes.size
+    and reads.size == start_of(kept, kept.size)
+    and every at, index in indexes {
+      transactions.get(index) == kept[at]
+        and replies_to(kept, reads, at) == replies_to(transactions, replies, index)
+    }
+}
+
+pub spec fn any_begin_failed(transactions: [Transaction], replies: [Reply], count: Int) -> Bool {
+  any index in 0..count {
+    replies_to(transactions, replies, index) is [:error(_, _), _, ..]
+  }
+}
 
 pub fn Committed.of(script: Script, outcome: Outcome) -> Committed {
-  var sessions = List<Session>(), replies = List<List<Reply>>(), commits = List<List<Commit>>()
-  var has_failed_begin = false
-  for at, session in script.sessions {
-    sessions.push(Session { name: session.name, transactions: [] })
-    replies.push([])
-    commits.push([])
+  claim result.script.setup == script.setup and result.outcome.tables == outcome.tables
 
-    var end = 0
-    for index, transaction in session.transactions {
-      own = outcome.replies[at][end..end + transaction.steps.size]
-      end += own.size
-      if own is [:error(_, _), _, ..] { has_failed_begin = true }
-      if not did_commit(own) { continue }
-
-      sessions[at].transactions.push(transaction)
-      replies[at].extend(own)
-      last_step = StepId { session: at, step: end - 1 }
-      commits[at].push(Commit { name: session.transaction_name(index), last_step })
+  // Each session keeps just the transactions that committed, each with its own reads.
+  claim result.script.sessions.size == script.sessions.size
+    and result.outcome.replies.size == script.sessions.size
+    and every at, session in script.sessions {
+      is_committed_part(
+        result.script.sessions[at].transactions,
+        result.outcome.replies[at],
+        session.transactions,
+        outcome.replies[at],
+      )
     }
+
+  claim result.has_failed_begin == any at, session in script.sessions {
+    any_begin_failed(session.transactions, outcome.replies[at], session.transactions.size)
   }
 
+  parts =
+    List.filled_by(script.sessions.size, at => Part.of(script.sessions[at], outcome.replies[at]))
   Committed {
-    script: Script { setup: script.setup, sessions },
-    outcome: Outcome { replies, tables: outcome.tables },
-    has_failed_begin,
-    commits,
+    script: Script { setup: script.setup, sessions: parts.map(part => part.session) },
+    outcome: Outcome { replies: parts.map(part => part.replies), tables: outcome.tables },
+    has_failed_begin: parts.any(part => part.has_failed_begin),
+    commits: parts.map(part => part.commits),
+  }
+}
+
+// What committed in one session.
+type Part {
+  session: Session,
+  replies: List<Reply> = [],
+  commits: List<Commit> = [],
+  has_failed_begin: Bool = false,
+}
+
+fn Part.of(session: Session, replies: [Reply]) -> Part {
+  spec all = session.transactions
+  claim is_committed_part(result.session.transactions, result.replies, all, replies)
+  claim result.has_failed_begin == any_begin_failed(all, replies, all.size)
+  claim result.commits.size == result.session.transactions.size
+
+  var part = Part { session: Session { name: session.name, transactions: [] } }, end = 0
+  for index, transaction in session.transactions {
+    spec kept = part.session.transactions
+    spec indexes = committed_among(all, replies, index)
+
+    invariant end == start_of(all, index)
+    invariant part.has_failed_begin == any_begin_failed(all, replies, index)
+    invariant kept.size == indexes.size and part.commits.size == kept.size
+    invariant part.replies.size == start_of(kept, kept.size)
+    invariant every at, from in indexes {
+      all.get(from) == kept[at]
+        and replies_to(kept, part.replies, at) == replies_to(all, replies, from)
+    }
+
+    own = replies[end..end + transaction.steps.size]
+    end += own.size
+    prove end == start_of(all, index + 1) and own == replies_to(all, replies, index)
+    prove committed_among(all, replies, index + 1)
+      == committed_among(all, replies, index) + if did_commit(own) { [index] } else { [] }
+    if own is [:error(_, _), _, ..] { part.has_failed_begin = true }
+    if not did_commit(own) { continue }
+
+    proof with_transaction(part.session.transactions, part.replies, transaction, own)
+    part.session.transactions.push(transaction)
+    part.replies.extend(own)
+    part.commits.push(Commit { name: session.transaction_name(index), last_step: end - 1 })
+  }
+
+  part
+}
+
+proof fn with_transaction(kept: [Transaction], reads: [Reply], added: Transaction, own: [Reply]) {
+  require reads.size == start_of(kept, kept.size), own.size == added.steps.size
+  claim start_of(kept + [added], kept.size + 1) == reads.size + own.size
+  claim replies_to(kept + [added], reads + own, kept.size) == own
+  claim every at in 0..kept.size {
+    replies_to(kept + [added], reads + own, at) == replies_to(kept, reads, at)
+  }
+
+  prove every at in 0..=kept.size {
+    start_of(kept + [added], at) == start_of(kept, at) and start_of(kept, at) <= reads.size
   }
 }
 
@@ -58,7 +157,8 @@ pub fn Committed.has(self, name: Str) -> Bool {
 pub fn Committed.in_commit_order(self, events: [Event]) -> Order {
   var ordering = Order()
   for event in events {
-    if event is :answered(id, _) and @commits[id.session].any(commit => commit.last_step == id) {
+    if event is :answered(id, _)
+        and @commits[id.session].any(commit => commit.last_step == id.step) {
       ordering.push(id.session)
     }
   }
