@@ -1,8 +1,10 @@
 // Cuts a trial down to the transactions that committed, which are all that a verdict is about.
-import ./orders { Order }
+import ./orders { Order, is_order, turns_in }
 import ./outcome { Outcome, Reply }
 import ./script { Script, Session, Transaction }
 import ./trial { Event }
+
+part proofs/transactions
 
 // In an *ordering* of these, a session's turn is a whole transaction and not a step.
 pub type Committed {
@@ -132,23 +134,12 @@ fn Part.of(session: Session, replies: [Reply]) -> Part {
   part
 }
 
-proof fn with_transaction(kept: [Transaction], reads: [Reply], added: Transaction, own: [Reply]) {
-  require reads.size == start_of(kept, kept.size), own.size == added.steps.size
-  claim start_of(kept + [added], kept.size + 1) == reads.size + own.size
-  claim replies_to(kept + [added], reads + own, kept.size) == own
-  claim every at in 0..kept.size {
-    replies_to(kept + [added], reads + own, at) == replies_to(kept, reads, at)
-  }
-
-  prove every at in 0..=kept.size {
-    start_of(kept + [added], at) == start_of(kept, at) and start_of(kept, at) <= reads.size
-  }
-}
-
 // After an error in a transaction, its `commit` succeeds, but with the tag ROLLBACK.
 fn did_commit(replies: [Reply]) -> Bool { replies is [.., :done(tag, _)] and tag != "ROLLBACK" }
 
-pub fn Committed.counts(self) -> List<Size> { @commits.map(own => own.size) }
+pub fn Committed.counts(self) -> List<Size> {
+  @script.sessions.map(session => session.transactions.size)
+}
 
 pub fn Committed.has(self, name: Str) -> Bool {
   @commits.any(own => own.any(commit => commit.name == name))
@@ -169,13 +160,50 @@ pub fn Committed.in_commit_order(self, events: [Event]) -> Order {
 // The transactions of an ordering by name, and the order of steps that runs them one at a time.
 pub data Serial { names: List<Text>, order: Order }
 
+// Each turn of the ordering becomes a turn for every step of that session's next transaction.
+pub spec fn serial_order(sessions: [Session], ordering: [Size]) -> [Size] {
+  session = ordering.last() else return []
+  earlier = ordering[..ordering.size - 1]
+  steps = sessions.get(session)?.transactions.get(turns_in(earlier, session))?.steps else []
+  serial_order(sessions, earlier) + steps.map(_ => session)
+}
+
+// No step is sent while another session is partway through a transaction.
+pub spec fn is_one_at_a_time(sessions: [Session], order: [Size]) -> Bool {
+  every at, turn in order {
+    every other, session in sessions {
+      other == turn or is_between(session.transactions, turns_in(order[..at], other))
+    }
+  }
+}
+
+pub spec fn is_between(transactions: [Transaction], steps_done: Int) -> Bool {
+  any index in 0..=transactions.size { steps_done == start_of(transactions, index) }
+}
+
 pub fn Committed.serial(self, ordering: Order) -> Serial {
+  spec sessions = @script.sessions
+  claim result.order == serial_order(sessions, ordering)
+
+  // The transactions never overlap, and no step of theirs is left out or sent twice.
+  claim is_one_at_a_time(sessions, result.order)
+  claim if is_order(ordering, @counts()) { is_order(result.order, @script.step_counts()) }
+
   var serial = Serial { names: [], order: [] }, taken = List.filled(@commits.size, 0)
-  for session in ordering {
+  for turn, session in ordering {
+    invariant taken.size == sessions.size
+      and every at, count in taken { count == turns_in(ordering[..turn], at) }
+    invariant serial.order == serial_order(sessions, ordering[..turn])
+
     index = taken[session]
     taken[session] += 1
     serial.names.push(@commits[session][index].name)
     serial.order.grow_by(@script.sessions[session].transactions[index].steps.size, session)
+  }
+
+  proof runs_whole_transactions(sessions, ordering)
+  prove every at, session in sessions {
+    @script.step_counts()[at] == start_of(session.transactions, session.transactions.size)
   }
 
   serial

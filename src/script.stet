@@ -45,10 +45,18 @@ pub fn parse(text: Str) -> Script {
 }
 
 pub fn Session.steps(self) -> List<Step> {
+  claim result.size == @transactions.sum(transaction => transaction.steps.size)
+
   @transactions.flat_map(transaction => transaction.steps)
 }
 
-pub fn Script.step_counts(self) -> List<Size> { @sessions.map(session => session.steps().size) }
+pub fn Script.step_counts(self) -> List<Size> {
+  claim result.size == @sessions.size and every at, session in @sessions {
+    result[at] == session.transactions.sum(transaction => transaction.steps.size)
+  }
+
+  @sessions.map(session => session.steps().size)
+}
 
 // A session's only transaction goes by the session's name. Others are numbered, as in "ann#2".
 pub fn Session.transaction_name(self, index: Size) -> Text {

@@ -64,7 +64,7 @@ proof fn turns_are_copies(order: [Size], session: Size) {
 }
 
 // `longer` goes on from `order` with some turns of one session's.
-pub proof fn turns_after_run(order: [Size], longer: [Size], session: Size, other: Size) {
+pub proof fn turns_after_run(order: [Size], longer: [Size], session: Int, other: Int) {
   require order.is_prefix_of(longer), every at in order.size..longer.size { longer[at] == session }
   claim turns_in(longer, other)
     == turns_in(order, other) + if other == session { longer.size - order.size } else { 0 }
