@@ -1,13 +1,14 @@
 // What the search needs of an engine: a trial that starts fresh and leaves nothing behind.
 import tasks
 import ./orders { Order }
-import ./outcome { EngineError }
+import ./outcome { EngineError, Outcome }
 import ./script { Script }
 import ./trial { Trial }
 
 pub trait Engine {
   // Several tasks may call this at once.
   attempt(self, script: Script, order: Order) -> Attempt
+    claim if result.trial is some(trial) { trial.order == order }
 }
 
 // There's no trial if it couldn't be set up, or was canceled. `errors` has whatever went wrong in
@@ -26,9 +27,34 @@ pub fn attempt_all<E: Engine>(
   batch: [Order],
   jobs: Int,
 ) -> List<Attempt> {
-  tasks.map(batch, max_tasks: jobs, order => {
-    attempt = engine.attempt(script, order)
-    if not attempt.errors.is_empty() { tasks.cancel_siblings() }
-    attempt
-  })
+  // Each result is the engine's answer for the order in the same place, whichever job was quicker.
+  claim result.size == batch.size and every at, attempt in result {
+    was_attempted(script, batch[at], attempt)
+      and (attempt.trial is none or attempt.trial?.order == batch[at])
+  }
+
+  tasks.map(batch, max_tasks: jobs, order => attempt_one(engine, script, order))
+}
+
+// Every trial is started through here, so that claims can say what the engine was asked.
+fn attempt_one<E: Engine>(engine: E, script: Script, order: Order) -> Attempt {
+  attempt = engine.attempt(script, order)
+  if not attempt.errors.is_empty() { tasks.cancel_siblings() }
+  attempt
+}
+
+pub spec fn was_attempted(script: Script, order: [Size], attempt: Attempt) -> Bool {
+  any attempt_one(_, asked, tried) returned answer {
+    asked == script and tried == order and answer == attempt
+  }
+}
+
+// The engine ran this order of this script to its end, with this outcome.
+pub spec fn engine_gave(script: Script, order: [Size], outcome: Outcome) -> Bool {
+  any attempt_one(_, asked, tried) returned answer {
+    asked == script
+      and tried == order
+      and answer.trial?.ending is some(:finished(given))
+      and given == outcome
+  }
 }

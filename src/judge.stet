@@ -1,17 +1,54 @@
 // Runs the one-at-a-time orderings that a verdict needs, on the same engine, and remembers them.
-import ./committed { Committed, Serial }
-import ./engine { Engine, attempt_all }
-import ./orders { Order }
+import ./committed { Committed, Serial, serial_order }
+import ./engine { Engine, attempt_all, engine_gave }
+import ./orders { Order, is_order, order_count }
 import ./outcome { EngineError, Outcome }
-import ./verdict { SerialRun, Verdict }
+import ./script { Script }
+import ./trial { Ending }
+import ./verdict { SerialRun, Verdict, gave, twice_gave_another }
 
-pub type Judge { budget: Int, jobs: Int, known: Map<List<Text>, SerialRun> = Map() }
+// A run is remembered by just what the engine was given: a script, and an order of its steps.
+pub type Judge { budget: Int, jobs: Int, known: Map<Script, Map<Order, SerialRun>> = Map() }
+  // A result is only ever remembered for the script and the order that the engine gave it for.
+  claim every method {
+    every script: Script {
+      every order: Order {
+        (was, now) = ((old self).run_of(script, order), @run_of(script, order))
+        is_kept_or_given(was?.outcome, now?.outcome, script, order)
+          and is_kept_or_given(was?.repeat, now?.repeat, script, order)
+      }
+    }
+  }
+
+pub spec fn Judge.run_of(self, script: Script, order: [Size]) -> SerialRun? {
+  @known.get(script)?.get(order)
+}
+
+spec fn is_kept_or_given(was: Outcome?, now: Outcome?, script: Script, order: Order) -> Bool {
+  if now is some(outcome) { was == outcome or engine_gave(script, order, outcome) } else { true }
+}
 
 // There are no errors if the task was canceled.
 pub data Stopped { errors: List<EngineError> }
 
 // `budget` is the most orderings to go through for one outcome.
-pub fn Judge.new(budget: Int, jobs: Int) -> Judge { Judge { budget, jobs } }
+pub fn Judge.new(budget: Int, jobs: Int) -> Judge {
+  claim result.budget == budget and result.known.is_empty()
+
+  Judge { budget, jobs }
+}
+
+spec fn Judge.serial_run(self, committed: Committed, ordering: [Size]) -> SerialRun? {
+  @run_of(committed.script, serial_order(committed.script.sessions, ordering))
+}
+
+spec fn Judge.has_explained(self, committed: Committed, ordering: [Size]) -> Bool {
+  @serial_run(committed, ordering) is some(run) and gave(run, committed.outcome)
+}
+
+spec fn Judge.has_ruled_out(self, committed: Committed, ordering: [Size]) -> Bool {
+  @serial_run(committed, ordering) is some(run) and twice_gave_another(run, committed.outcome)
+}
 
 // `likeliest` is tried first. It usually settles the matter, however many orderings there are.
 pub fn Judge.verdict<E: Engine>(
@@ -20,6 +57,40 @@ pub fn Judge.verdict<E: Engine>(
   committed: Committed,
   likeliest: Order,
 ) -> Verdict {
+  require orders.is_valid(likeliest, committed.counts())
+  spec counts = committed.counts()
+
+  // An outcome is flagged only if every ordering there is has twice given another result.
+  claim if succeeds and result is :flagged(count) {
+    count == order_count(counts) and every ordering: Order {
+      if is_order(ordering, counts) { @has_ruled_out(committed, ordering) }
+    }
+  }
+
+  // It passes only if an ordering of all that committed gave its reads and final rows.
+  claim if succeeds and result is :passed(_) {
+    any ordering: Order {
+      is_order(ordering, counts) and @has_explained(committed, ordering)
+    }
+  }
+
+  // If the budget covers the orderings, no explanation is overlooked and no anomaly is let off.
+  claim if succeeds and not committed.has_failed_begin and order_count(counts) <= @budget {
+    result is :passed(_) or every ordering: Order {
+      if is_order(ordering, counts) {
+        @serial_run(committed, ordering) is not none and not @has_explained(committed, ordering)
+      }
+    }
+  }
+
+  claim if succeeds and not committed.has_failed_begin and order_count(counts) <= @budget {
+    result is :flagged(_) or any ordering: Order {
+      is_order(ordering, counts) and not @has_ruled_out(committed, ordering)
+    }
+  }
+
+  claim if committed.has_failed_begin { succeeds and result is :undecided(_) }
+
   if committed.has_failed_begin { return :undecided(:failed_begin) }
 
   observed = committed.outcome
@@ -28,14 +99,20 @@ pub fn Judge.verdict<E: Engine>(
 
   var source = orders.up_to(@budget, committed.counts()), orderings = List<Order>()
   while source.has_more() {
+    invariant source.drawn == orderings and source.counts == counts
+    invariant orderings.size + source.remaining == @budget
+
     batch = source.next_batch(@jobs)
     partial = verdict.decide(observed, @runs(engine, committed, batch), is_complete: false)
+    prove every ordering in batch { is_order(ordering, counts) }
     if partial is :passed(_) { return partial }
     orderings.append(batch)
   }
 
   // Repeating the runs catches a script that matches nothing only because it reads the clock.
   is_complete = orders.total(committed.counts()).to_u64() == u64(orderings.size)
+  proof orders.counting_is_enough(orderings, counts)
+  prove if order_count(counts) <= @budget { is_complete }
   if is_complete { @repeat(engine, committed, orderings) }
   verdict.decide(observed, @runs(engine, committed, orderings), is_complete)
 }
@@ -46,22 +123,48 @@ fn Judge.runs<E: Engine>(
   committed: Committed,
   orderings: [Order],
 ) -> List<SerialRun> {
-  serials = orderings.map(ordering => committed.serial(ordering))
-  missing = serials.filter(serial => not @known.has(serial.names))
-  for at, outcome in run_all(engine, committed, missing, @jobs) {
-    @known[missing[at].names] = SerialRun { names: missing[at].names, outcome }
+  claim @budget == old @budget
+  claim if succeeds {
+    result.size == orderings.size and every at, run in result {
+      @serial_run(committed, orderings[at]) is some(own)
+        and own.outcome == run.outcome
+        and own.repeat == run.repeat
+    }
   }
 
-  serials.map(serial => @known[serial.names])
+  // Only `repeat` fills in a repeat, so one trial never counts as two.
+  claim every script: Script {
+    every order: Order {
+      @run_of(script, order)?.repeat == (old self).run_of(script, order)?.repeat
+    }
+  }
+
+  edit known = @known.get_or_insert(committed.script, Map())
+  serials = orderings.map(ordering => committed.serial(ordering))
+  missing = serials.filter(serial => not known.has(serial.order))
+  for at, outcome in run_all(engine, committed, missing, @jobs) {
+    known[missing[at].order] = SerialRun { names: [], outcome }
+  }
+
+  // Transactions that are written alike share their runs, but not their names.
+  serials.map(serial => SerialRun { ..known[serial.order], names: serial.names })
 }
 
 fn Judge.repeat<E: Engine>(edit self, engine: E, committed: Committed, orderings: [Order]) {
+  claim @budget == old @budget
+  claim every script: Script {
+    every order: Order {
+      @run_of(script, order)?.outcome == (old self).run_of(script, order)?.outcome
+    }
+  }
+
+  edit known = @known[committed.script]
   serials = orderings.map(ordering => committed.serial(ordering))
   missing = serials.filter(
-    serial => @known[serial.names] is SerialRun { outcome: some(_), repeat: none, .. }
+    serial => known[serial.order] is SerialRun { outcome: some(_), repeat: none, .. }
   )
   for at, outcome in run_all(engine, committed, missing, @jobs) {
-    @known[missing[at].names].repeat = outcome
+    known[missing[at].order].repeat = outcome
   }
 }
 
@@ -71,9 +174,22 @@ fn run_all<E: Engine>(
   serials: [Serial],
   jobs: Int,
 ) -> List<Outcome?> {
+  claim if succeeds {
+    result.size == serials.size and every at, found in result {
+      if found is some(outcome) { engine_gave(committed.script, serials[at].order, outcome) }
+    }
+  }
+
   attempts = attempt_all(engine, committed.script, serials.map(serial => serial.order), jobs)
   var errors = List<EngineError>(), outcomes = List<Outcome?>()
   for at, attempt in attempts {
+    invariant outcomes.size <= at
+    invariant if outcomes.size == at {
+      every index, found in outcomes {
+        if found is some(outcome) { attempts[index].trial?.ending == Ending.finished(outcome) }
+      }
+    }
+
     for error in attempt.errors {
       message = "running {serials[at].names.join(", ")} one at a time: {error.message}"
       errors.push(EngineError { message })

@@ -1,7 +1,6 @@
 import tasks
 import ./replay
 import ./toy { ToyEngine }
-import ./script
 
 // The sessions are named a, b, c and d.
 fn verdict_on(edit judge: Judge, sessions: [Str], order: Str, time: Duration = forever) -> Verdict {
@@ -102,4 +101,16 @@ test "runs that are remembered give the verdicts that new ones would, and take n
   expect verdict_on(edit judge, ring, "b,b,b,b,a,a,a,a,c,c,c,c", 1ms) == :passed(["b", "a", "c"])
   expect verdict_on(edit judge, ring, "a,a,a,a,b,c,b,c,b,c,b,c", 1ms) == :passed(["a", "c", "b"])
   expect verdict_on(edit judge, ring, in_rounds, 1ms) == :flagged(6)
+}
+
+test "a run isn't used for other transactions that have the same names" {
+  var judge = Judge.new(100, jobs: 2)
+  expect verdict_on(edit judge, ["get x", "add x"], "a,b") == :passed(["a", "b"])
+  expect verdict_on(edit judge, ["add y", "get y"], "a,b") == :passed(["a", "b"])
+}
+
+test "a run that's shared is shown with the names of the outcome's own transactions" {
+  var judge = Judge.new(100, jobs: 2)
+  expect verdict_on(edit judge, ["get x; oops"], "a,a") == :passed(["a#1"])
+  expect verdict_on(edit judge, ["oops; get x"], "a,a", 1ms) == :passed(["a#2"])
 }

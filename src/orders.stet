@@ -16,6 +16,13 @@ pub spec fn is_order(order: [Int], counts: [Int]) -> Bool {
     and every session, count in counts { turns_in(order, session) == count }
 }
 
+pub fn is_valid(order: Order, counts: [Size]) -> Bool {
+  claim result == is_order(order, counts)
+
+  order.all(session => session < counts.size)
+    and every session, count in counts { order.count(turn => turn == session) == count }
+}
+
 // They're all orders, and no two are the same.
 pub spec fn are_distinct_orders(orders: [Order], counts: [Size]) -> Bool {
   orders.all_distinct(order => order) and every order in orders { is_order(order, counts) }

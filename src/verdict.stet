@@ -18,7 +18,7 @@ pub table Doubt | message: Str {
 pub data SerialRun { names: List<Text>, outcome: Outcome?, repeat: Outcome? = none }
 
 // The final rows are the same, and each step that read something reads the same.
-spec fn same_reads_and_rows(serial: Outcome, observed: Outcome) -> Bool {
+pub spec fn same_reads_and_rows(serial: Outcome, observed: Outcome) -> Bool {
   serial.tables == observed.tables and every session, replies in observed.replies {
     every step, reply in replies {
       if reply is :done(_, _) { serial.replies.get(session)?.get(step) == reply }
@@ -26,11 +26,11 @@ spec fn same_reads_and_rows(serial: Outcome, observed: Outcome) -> Bool {
   }
 }
 
-spec fn gave(run: SerialRun, observed: Outcome) -> Bool {
+pub spec fn gave(run: SerialRun, observed: Outcome) -> Bool {
   run.outcome is some(serial) and same_reads_and_rows(serial, observed)
 }
 
-spec fn twice_gave_another(run: SerialRun, observed: Outcome) -> Bool {
+pub spec fn twice_gave_another(run: SerialRun, observed: Outcome) -> Bool {
   run.outcome is some(serial) and run.repeat == serial and not same_reads_and_rows(serial, observed)
 }
 
@@ -59,6 +59,9 @@ pub fn decide(observed: Outcome, runs: [SerialRun], is_complete: Bool) -> Verdic
 
   claim (result is :flagged(_))
     == (is_complete and every run in runs { twice_gave_another(run, observed) })
+
+  claim if result is :flagged(count) { count == runs.size }
+  claim if result is :undecided(:too_many) { not is_complete }
 
   // Nobody is sent after a bug for a result that the engine also gave with no concurrency.
   claim if any run in runs { run.outcome == observed or run.repeat == observed } {
