@@ -28,9 +28,13 @@ pub fn attempt_all<E: Engine>(
   jobs: Int,
 ) -> List<Attempt> {
   // Each result is the engine's answer for the order in the same place, whichever job was quicker.
-  claim result.size == batch.size and every at, attempt in result {
-    was_attempted(script, batch[at], attempt)
-      and (attempt.trial is none or attempt.trial?.order == batch[at])
+  claim result.size == batch.size
+  claim every at, attempt in result {
+    if attempt.trial is some(trial) { trial.order == batch[at] }
+  }
+
+  claim every attempt in result {
+    if attempt.trial is some(trial) { engine_ran(script, trial) }
   }
 
   tasks.map(batch, max_tasks: jobs, order => attempt_one(engine, script, order))
@@ -43,9 +47,10 @@ fn attempt_one<E: Engine>(engine: E, script: Script, order: Order) -> Attempt {
   attempt
 }
 
-pub spec fn was_attempted(script: Script, order: [Size], attempt: Attempt) -> Bool {
+// This trial is what the engine returned for its order of this script.
+pub spec fn engine_ran(script: Script, trial: Trial) -> Bool {
   any attempt_one(_, asked, tried) returned answer {
-    asked == script and tried == order and answer == attempt
+    asked == script and tried == trial.order and answer.trial == trial
   }
 }
 

@@ -10,6 +10,7 @@ pub type Findings {
   pub readonly total: Nat,
   pub readonly tried: Int = 0,
   pub readonly by_ending: Map<Ending, Finding> = Map(),
+  pub readonly trials: ProofOnly<List<Trial>> = proof_only([]),
   pub errors: List<EngineError> = [],
 
   // A typo that aborts a transaction in every order would otherwise look like a clean pass.
@@ -17,9 +18,15 @@ pub type Findings {
 }
   // Each order that was tried is counted once.
   claim @tried == @by_ending.values().sum(finding => finding.orders)
+  claim @tried == @trials.size and every trial in @trials { @by_ending.has(trial.ending) }
+  claim every ending: Ending {
+    (@by_ending.get(ending)?.orders else 0) == @trials.count(trial => trial.ending == ending)
+  }
 
   // The trial that's shown for an ending is one that ended that way.
-  claim every ending, finding in @by_ending { finding.first.ending == ending }
+  claim every ending, finding in @by_ending {
+    finding.first.ending == ending and @trials.has(finding.first)
+  }
 
 // The verdict only matters if the trial finished.
 pub data Finding { first: Trial, orders: Size = 0, verdict: Verdict = :undecided(:stopped) }
@@ -36,6 +43,9 @@ pub table Conclusion | exit_code: u8 {
 pub fn Finding.category(self) -> Category {
   claim (result is :passed) == (@first.ending is :finished(_) and @verdict is :passed(_))
   claim (result is :flagged) == (@first.ending is :finished(_) and @verdict is :flagged(_))
+  claim (result is :impossible) == (@first.ending is :impossible(_))
+  claim (result is :stuck) == (@first.ending is :stuck(_))
+  claim (result is :broken) == (@first.ending is :broken(_, _))
 
   match (@first.ending, @verdict) {
     (:finished(_), :passed(_)) => :passed
@@ -50,12 +60,13 @@ pub fn Finding.category(self) -> Category {
 pub fn Findings.new(take total: Nat) -> Findings { Findings { total } }
 
 pub fn Findings.record(edit self, trial: Trial) {
-  claim @tried == old @tried + 1
+  claim @tried == old @tried + 1 and @trials == old @trials + [trial]
   claim @by_ending.get(trial.ending)?.orders
     == ((old @by_ending).get(trial.ending)?.orders else 0) + 1
 
   @by_ending.get_or_insert(trial.ending, Finding { first: trial }).orders += 1
   @tried += 1
+  @trials = proof_only(@trials + [trial])
 }
 
 pub fn Findings.set_verdict(edit self, ending: Ending, take verdict: Verdict) {
@@ -73,17 +84,47 @@ pub fn Findings.unjudged(self) -> List<Trial> {
   })
 }
 
+spec fn orders_in(found: [Finding], category: Category) -> Int {
+  found.sum(finding => if finding.category() == category { finding.orders } else { 0 })
+}
+
 pub fn Findings.count(self, category: Category) -> Int {
+  claim result == orders_in(@by_ending.values(), category)
+
   @by_ending.values()
     .sum(finding => if finding.category() == category { finding.orders } else { 0 })
 }
 
 pub fn Findings.untried(self) -> Nat {
+  claim result.value() == @total.value() - @tried
+
   @total.checked_sub(Nat.from_u64(u64(@tried))) else panic("no order is tried twice")
+}
+
+// The summary accounts for every order: what `count` gives adds up to all that `untried` leaves.
+pub proof fn counts_add_up(findings: Findings) {
+  claim Category.all.sum(category => orders_in(findings.by_ending.values(), category))
+    == findings.tried
+
+  each_has_one_category(findings.by_ending.values())
+}
+
+proof fn each_has_one_category(found: [Finding]) {
+  claim orders_in(found, :passed)
+      + orders_in(found, :flagged)
+      + orders_in(found, :undecided)
+      + orders_in(found, :impossible)
+      + orders_in(found, :stuck)
+      + orders_in(found, :broken)
+    == found.sum(finding => finding.orders)
+
+  if found.size > 0 { each_has_one_category(found[..found.size - 1]) }
 }
 
 // Notes the transactions that should commit, but didn't in any outcome.
 pub fn Findings.check_commits(edit self, script: Script) {
+  claim @total == old @total and @trials == old @trials and identical(@by_ending, old @by_ending)
+
   outcomes = @by_ending.filter_map((ending, _) => {
     if ending is :finished(outcome) { Committed.of(script, outcome) } else { none }
   })

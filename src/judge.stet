@@ -112,7 +112,10 @@ pub fn Judge.verdict<E: Engine>(
   // Repeating the runs catches a script that matches nothing only because it reads the clock.
   is_complete = orders.total(committed.counts()).to_u64() == u64(orderings.size)
   proof orders.counting_is_enough(orderings, counts)
-  prove if order_count(counts) <= @budget { is_complete }
+  prove if order_count(counts) <= @budget { is_complete } by {
+    orders.none_is_counted_in_vain(orderings, counts)
+  }
+
   if is_complete { @repeat(engine, committed, orderings) }
   verdict.decide(observed, @runs(engine, committed, orderings), is_complete)
 }

@@ -34,19 +34,8 @@ pub spec fn has_every_order(orders: [Order], counts: [Size]) -> Bool {
   }
 }
 
+// How many orders there are, as `counting_is_enough` and `none_is_counted_in_vain` show.
 pub spec fn order_count(counts: [Int]) -> Int { listing(counts, counts.size).size }
-
-// So to tell whether any order is missing, it's enough to count them.
-pub proof fn counting_is_enough(orders: [Order], counts: [Size]) {
-  require are_distinct_orders(orders, counts)
-  claim orders.size <= order_count(counts)
-  claim if orders.size == order_count(counts) { has_every_order(orders, counts) }
-  claim if has_every_order(orders, counts) and orders.size > 0 {
-    orders.size == order_count(counts)
-  }
-
-  compare_with_listing(orders, counts)
-}
 
 // Four sessions of ten steps already have more orders than an Int can count.
 pub fn total(counts: [Size]) -> Nat {

@@ -84,16 +84,13 @@ proof fn lists_every_order(order: [Int], counts: [Int], sessions: Int) {
   }
 }
 
-proof fn compare_with_listing(orders: [Order], counts: [Size]) {
+// To tell that no order is missing, it's enough to count them.
+pub proof fn counting_is_enough(orders: [Order], counts: [Size]) {
   require are_distinct_orders(orders, counts)
   claim orders.size <= order_count(counts)
   claim if orders.size == order_count(counts) { has_every_order(orders, counts) }
-  claim if has_every_order(orders, counts) and orders.size > 0 {
-    orders.size == order_count(counts)
-  }
 
   all = listing(counts, counts.size)
-  lists_only_orders(counts, counts.size)
   prove every order in orders { all.has(order) } by {
     lists_every_order(order, counts, counts.size)
   }
@@ -105,7 +102,20 @@ proof fn compare_with_listing(orders: [Order], counts: [Size]) {
   }
 
   pigeonhole(orders, order => order, all)
-  if has_every_order(orders, counts) and orders.size > 0 { pigeonhole(all, order => order, orders) }
+}
+
+// It takes one order to show that they're short enough for a program to hold.
+pub proof fn none_is_counted_in_vain(orders: [Order], counts: [Size]) {
+  require are_distinct_orders(orders, counts)
+  claim if has_every_order(orders, counts) and orders.size > 0 {
+    order_count(counts) <= orders.size
+  }
+
+  lists_only_orders(counts, counts.size)
+  if has_every_order(orders, counts) and orders.size > 0 {
+    lists_every_order(orders[0], counts, counts.size)
+    pigeonhole(listing(counts, counts.size), order => order, orders)
+  }
 }
 
 spec fn factorial(n: Int) -> Int {
