@@ -64,12 +64,22 @@ pub fn Findings.record(edit self, trial: Trial) {
   claim @by_ending.get(trial.ending)?.orders
     == ((old @by_ending).get(trial.ending)?.orders else 0) + 1
 
+  // Recording a trial gives no verdict.
+  claim every ending, finding in @by_ending {
+    finding.verdict == ((old @by_ending).get(ending)?.verdict else :undecided(:stopped))
+  }
+
   @by_ending.get_or_insert(trial.ending, Finding { first: trial }).orders += 1
   @tried += 1
   @trials = proof_only(@trials + [trial])
 }
 
 pub fn Findings.set_verdict(edit self, ending: Ending, take verdict: Verdict) {
+  claim every other, finding in @by_ending {
+    (old @by_ending).get(other) is some(was)
+      and finding.verdict == if other == ending { verdict } else { was.verdict }
+  }
+
   @by_ending[ending].verdict = verdict
 }
 

@@ -9,23 +9,26 @@ import ./verdict { SerialRun, Verdict, gave, twice_gave_another }
 
 // A run is remembered by just what the engine was given: a script, and an order of its steps.
 pub type Judge { budget: Int, jobs: Int, known: Map<Script, Map<Order, SerialRun>> = Map() }
-  // A result is only ever remembered for the script and the order that the engine gave it for.
-  claim every method {
-    every script: Script {
-      every order: Order {
-        (was, now) = ((old self).run_of(script, order), @run_of(script, order))
-        is_kept_or_given(was?.outcome, now?.outcome, script, order)
-          and is_kept_or_given(was?.repeat, now?.repeat, script, order)
-      }
+  // A result is only ever remembered for the script and the order that the engine gave it for, and
+  // is never changed.
+  claim every method { @follows_from(old self) }
+
+pub spec fn Judge.follows_from(self, earlier: Judge) -> Bool {
+  every script: Script {
+    every order: Order {
+      (was, now) = (earlier.run_of(script, order), @run_of(script, order))
+      is_kept_or_given(was?.outcome, now?.outcome, script, order)
+        and is_kept_or_given(was?.repeat, now?.repeat, script, order)
     }
   }
+}
 
 pub spec fn Judge.run_of(self, script: Script, order: [Size]) -> SerialRun? {
   @known.get(script)?.get(order)
 }
 
 spec fn is_kept_or_given(was: Outcome?, now: Outcome?, script: Script, order: Order) -> Bool {
-  if now is some(outcome) { was == outcome or engine_gave(script, order, outcome) } else { true }
+  now == was or (was is none and now is some(outcome) and engine_gave(script, order, outcome))
 }
 
 // There are no errors if the task was canceled.
@@ -38,16 +41,34 @@ pub fn Judge.new(budget: Int, jobs: Int) -> Judge {
   Judge { budget, jobs }
 }
 
-spec fn Judge.serial_run(self, committed: Committed, ordering: [Size]) -> SerialRun? {
+pub spec fn Judge.serial_run(self, committed: Committed, ordering: [Size]) -> SerialRun? {
   @run_of(committed.script, serial_order(committed.script.sessions, ordering))
 }
 
-spec fn Judge.has_explained(self, committed: Committed, ordering: [Size]) -> Bool {
+pub spec fn Judge.has_explained(self, committed: Committed, ordering: [Size]) -> Bool {
   @serial_run(committed, ordering) is some(run) and gave(run, committed.outcome)
 }
 
-spec fn Judge.has_ruled_out(self, committed: Committed, ordering: [Size]) -> Bool {
+pub spec fn Judge.has_ruled_out(self, committed: Committed, ordering: [Size]) -> Bool {
   @serial_run(committed, ordering) is some(run) and twice_gave_another(run, committed.outcome)
+}
+
+// The remembered runs bear the verdict out.
+pub spec fn Judge.supports(self, committed: Committed, given: Verdict) -> Bool {
+  opaque
+  counts = committed.script.sessions.map(session => session.transactions.size)
+  match given {
+    // Every ordering there is has twice given another result.
+    :flagged(count) => count == order_count(counts) and every ordering: Order {
+      if is_order(ordering, counts) { @has_ruled_out(committed, ordering) }
+    }
+
+    // An ordering of all that committed gave its reads and final rows.
+    :passed(_) => any ordering: Order {
+      is_order(ordering, counts) and @has_explained(committed, ordering)
+    }
+    :undecided(_) => true
+  }
 }
 
 // `likeliest` is tried first. It usually settles the matter, however many orderings there are.
@@ -60,19 +81,7 @@ pub fn Judge.verdict<E: Engine>(
   require orders.is_valid(likeliest, committed.counts())
   spec counts = committed.counts()
 
-  // An outcome is flagged only if every ordering there is has twice given another result.
-  claim if succeeds and result is :flagged(count) {
-    count == order_count(counts) and every ordering: Order {
-      if is_order(ordering, counts) { @has_ruled_out(committed, ordering) }
-    }
-  }
-
-  // It passes only if an ordering of all that committed gave its reads and final rows.
-  claim if succeeds and result is :passed(_) {
-    any ordering: Order {
-      is_order(ordering, counts) and @has_explained(committed, ordering)
-    }
-  }
+  claim if succeeds { @supports(committed, result) }
 
   // If the budget covers the orderings, no explanation is overlooked and no anomaly is let off.
   claim if succeeds and not committed.has_failed_begin and order_count(counts) <= @budget {
@@ -204,4 +213,28 @@ fn run_all<E: Engine>(
 
   if not errors.is_empty() or outcomes.size < serials.size { fail Stopped { errors } }
   outcomes
+}
+
+pub spec fn Judge.extends(self, earlier: Judge) -> Bool {
+  every script: Script {
+    every order: Order {
+      (was, now) = (earlier.run_of(script, order), @run_of(script, order))
+      (was?.outcome is none or now?.outcome == was?.outcome)
+        and (was?.repeat is none or now?.repeat == was?.repeat)
+    }
+  }
+}
+
+pub proof fn support_lasts(earlier: Judge, later: Judge, committed: Committed, given: Verdict) {
+  require later.extends(earlier)
+  claim if earlier.supports(committed, given) { later.supports(committed, given) }
+}
+
+// The engine gave all that's remembered, during the call that this is said of.
+pub spec fn Judge.has_only_real_runs(self) -> Bool {
+  every script: Script {
+    every order: Order {
+      if @run_of(script, order)?.outcome is some(outcome) { engine_gave(script, order, outcome) }
+    }
+  }
 }

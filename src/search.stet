@@ -1,13 +1,14 @@
 // Tries a script's orders, several at a time, and has each new outcome judged.
 import big { Nat }
 import tasks
-import ./committed { Committed }
-import ./engine { Attempt, Engine, attempt_all, engine_ran }
-import ./findings { Findings }
+import ./committed { Committed, serial_order }
+import ./engine { Attempt, Engine, attempt_all, engine_gave, engine_ran }
+import ./findings { Finding, Findings }
 import ./judge { Judge }
 import ./orders { Order, are_distinct_orders, is_order, order_count }
 import ./script { Script }
-import ./trial { Trial }
+import ./trial { Ending, Trial }
+import ./verdict { Verdict, same_reads_and_rows }
 
 part proofs/trials
 
@@ -19,6 +20,28 @@ pub data Options { budget: Int, serial_budget: Int, jobs: Int, seed: Int }
 
 spec fn orders_of(trials: [Trial]) -> [Order] { trials.map(trial => trial.order) }
 
+// The engine ran this ordering of what committed, and `matches` says whether that gave the same
+// reads and final rows.
+spec fn was_compared(committed: Committed, ordering: Order, matches: Bool) -> Bool {
+  any engine.attempt_one(_, asked, tried) returned answer {
+    asked == committed.script
+      and tried == serial_order(committed.script.sessions, ordering)
+      and answer.trial?.ending is some(:finished(serial))
+      and same_reads_and_rows(serial, committed.outcome) == matches
+  }
+}
+
+// The spec's rule, in terms of what the engine really did.
+spec fn is_right(committed: Committed, given: Verdict) -> Bool {
+  counts = committed.script.sessions.map(session => session.transactions.size)
+  (given is not :flagged(_) or every ordering: Order {
+    if is_order(ordering, counts) { was_compared(committed, ordering, false) }
+  })
+    and (given is not :passed(_) or any ordering: Order {
+      is_order(ordering, counts) and was_compared(committed, ordering, true)
+    })
+}
+
 pub fn explore<E: Engine>(engine: E, script: Script, options: Options) -> Findings {
   spec steps = script.step_counts()
   claim result.total.value() == order_count(steps)
@@ -27,6 +50,12 @@ pub fn explore<E: Engine>(engine: E, script: Script, options: Options) -> Findin
   // What's counted as tried was really run, and no order is counted twice.
   claim every trial in result.trials { engine_ran(script, trial) }
   claim are_distinct_orders(orders_of(result.trials), steps)
+
+  claim every ending, finding in result.by_ending {
+    if ending is :finished(outcome) and Committed.of(script, outcome) returns committed {
+      is_right(committed, finding.verdict)
+    }
+  }
 
   // After a green run, there's no order left that could show a bug.
   claim if result.conclusion() is :passed {
@@ -51,13 +80,40 @@ pub fn explore<E: Engine>(engine: E, script: Script, options: Options) -> Findin
     invariant source.drawn.size + max(source.remaining, 0) <= max(options.budget, 0)
     invariant every trial in trials { engine_ran(script, trial) }
     invariant are_among(trials, source.drawn)
+    invariant search.script == script
+    invariant search.judge.has_only_real_runs()
 
     spec earlier = source.drawn
     batch = source.next_batch(batch_size)
     attempts = attempt_all(engine, script, batch, search.jobs)
     proof with_batch(search.findings.trials, earlier, attempts, batch)
     search.record(attempts)
-    search.judge_outcomes(engine, script)
+    search.judge_outcomes(engine)
+  }
+
+  prove every committed: Committed {
+    every ordering: Order {
+      if search.judge.serial_run(committed, ordering)?.outcome is some(serial) {
+        engine_gave(committed.script, serial_order(committed.script.sessions, ordering), serial)
+      }
+    }
+  }
+
+  prove every committed: Committed {
+    every ordering: Order {
+      (not search.judge.has_explained(committed, ordering)
+          or was_compared(committed, ordering, true))
+        and (not search.judge.has_ruled_out(committed, ordering)
+          or was_compared(committed, ordering, false))
+    }
+  }
+
+  prove every committed: Committed {
+    every given: Verdict {
+      if search.judge.supports(committed, given) { is_right(committed, given) }
+    }
+  } by {
+    unfold search.judge.supports(committed, given)
   }
 
   proof tried_of_all(search.findings.trials, source.drawn, counts)
@@ -71,15 +127,31 @@ pub fn replay<E: Engine>(engine: E, script: Script, options: Options, order: Ord
 
   var search = Search.new(script, options, Nat.from_u64(1))
   search.record(attempt_all(engine, script, [order], search.jobs))
-  search.judge_outcomes(engine, script)
+  search.judge_outcomes(engine)
   search.findings
 }
 
-type Search { findings: Findings, judge: Judge, jobs: Int }
+type Search { script: Script, findings: Findings, judge: Judge, jobs: Int }
+  // Each verdict is about the transactions that committed in its own outcome.
+  claim are_supported(@judge, @script, @findings.by_ending)
+
+spec fn are_supported(judge: Judge, script: Script, by_ending: Map<Ending, Finding>) -> Bool {
+  opaque
+  every ending, finding in by_ending {
+    if ending is :finished(outcome) and Committed.of(script, outcome) returns committed {
+      judge.supports(committed, finding.verdict)
+    }
+  }
+}
 
 fn Search.new(script: Script, options: Options, take total: Nat) -> Search {
   jobs = if waits_across_schemas(script) { 1 } else { options.jobs }
-  Search { findings: Findings.new(total), judge: Judge.new(options.serial_budget, jobs), jobs }
+  Search {
+    script,
+    findings: Findings.new(total),
+    judge: Judge.new(options.serial_budget, jobs),
+    jobs,
+  }
 }
 
 // Advisory locks and deferrable transactions would make trials wait for each other.
@@ -102,19 +174,32 @@ fn Search.record(edit self, attempts: [Attempt]) {
   }
 }
 
-fn Search.judge_outcomes<E: Engine>(edit self, engine: E, script: Script) {
+fn Search.judge_outcomes<E: Engine>(edit self, engine: E) {
   claim @findings.total == old @findings.total and @findings.trials == old @findings.trials
+  claim @script == old @script
+  claim @judge.follows_from(old @judge)
 
   for trial in @findings.unjudged() {
+    invariant @judge.follows_from(old @judge)
+
     if not @can_go_on() { return }
-
-    :finished(outcome) = trial.ending else panic("only finished trials are judged")
-    committed = Committed.of(script, outcome)
-    verdict = @judge.verdict(engine, committed, committed.in_commit_order(trial.events)) catch e {
-      @findings.errors.extend(e.errors)
-      return
-    }
-
-    @findings.set_verdict(trial.ending, verdict)
+    @judge_outcome(engine, trial)
   }
+}
+
+fn Search.judge_outcome<E: Engine>(edit self, engine: E, trial: Trial) {
+  claim @findings.total == old @findings.total and @findings.trials == old @findings.trials
+  claim @script == old @script
+  claim @judge.follows_from(old @judge)
+
+  :finished(outcome) = trial.ending else panic("only finished trials are judged")
+  committed = Committed.of(@script, outcome)
+  verdict = @judge.verdict(engine, committed, committed.in_commit_order(trial.events)) catch e {
+    proof all_support_lasts(old @judge, @judge, @script, @findings.by_ending)
+    @findings.errors.extend(e.errors)
+    return
+  }
+
+  proof all_support_lasts(old @judge, @judge, @script, @findings.by_ending)
+  @findings.set_verdict(trial.ending, verdict)
 }

@@ -47,3 +47,21 @@ proof fn tried_of_all(trials: [Trial], drawn: [Order], counts: [Size]) {
 
   orders.counting_is_enough(orders_of(trials), counts)
 }
+
+proof fn all_support_lasts(
+  earlier: Judge,
+  later: Judge,
+  script: Script,
+  by_ending: Map<Ending, Finding>,
+) {
+  require later.extends(earlier), are_supported(earlier, script, by_ending)
+  claim are_supported(later, script, by_ending)
+
+  prove every _, finding in by_ending {
+    every committed: Committed {
+      if earlier.supports(committed, finding.verdict) { later.supports(committed, finding.verdict) }
+    }
+  } by {
+    judge.support_lasts(earlier, later, committed, finding.verdict)
+  }
+}
