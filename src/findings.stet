@@ -164,6 +164,14 @@ pub fn Findings.conclusion(self) -> Conclusion {
       }
   }
 
+  // And such a run is green, unless nothing passed or a transaction never committed.
+  claim (result is :passed)
+    == (@total.value() == @tried
+      and @errors.is_empty()
+      and @never_committed.is_empty()
+      and any _, finding in @by_ending { finding.category() is :passed }
+      and every _, finding in @by_ending { finding.category() is :passed | :impossible })
+
   if @has(:flagged) { return :flagged }
   if @has(:broken) or not @errors.is_empty() { return :failed }
 

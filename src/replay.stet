@@ -1,5 +1,5 @@
 // An order as people write it: the session whose turn it is at each point, with commas between.
-import ./orders { Order }
+import ./orders { Order, is_order }
 import ./script { Script }
 
 pub type BadOrder = unknown_session(Text) | wrong_count(session: Text, steps: Int, turns: Int)
@@ -17,8 +17,13 @@ pub fn format(script: Script, order: Order) -> Text {
 }
 
 pub fn parse(script: Script, text: Str) -> Order {
+  // A replay can't leave out a step, or ask for one too many.
+  claim if succeeds { is_order(result, script.step_counts()) }
+
   var order = Order()
   for name in text.split(',') {
+    invariant every turn in order { turn < script.sessions.size }
+
     session = script.sessions.find_where(session => session.name == name.trim())
       else fail BadOrder.unknown_session(name)
     order.push(session)

@@ -45,6 +45,7 @@ pub fn parse(text: Str) -> Script {
 }
 
 pub fn Session.steps(self) -> List<Step> {
+  claim result == @transactions.flat_map(transaction => transaction.steps)
   claim result.size == @transactions.sum(transaction => transaction.steps.size)
 
   @transactions.flat_map(transaction => transaction.steps)
@@ -143,8 +144,13 @@ fn Step.role(self) -> Role {
 }
 
 fn group_transactions(steps: [Step]) -> List<Transaction> {
+  // Grouping doesn't lose, repeat or reorder a step.
+  claim if succeeds { result.flat_map(transaction => transaction.steps) == steps }
+
   var transactions = List<Transaction>(), open = List<Step>()
-  for step in steps {
+  for at, step in steps {
+    invariant transactions.flat_map(transaction => transaction.steps) + open == steps[..at]
+
     line = step.line
     is_last = match step.role() {
       :unsupported => fail Mistake { line, problem: :unsupported_end }

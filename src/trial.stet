@@ -1,6 +1,6 @@
 // Drives a script's sessions through one order.
 import tasks
-import ./orders { Order, turns_in }
+import ./orders { Order, is_order, turns_in }
 import ./outcome { EngineError, Outcome, Reply, Table }
 import ./script { Script, Step }
 import ./waits { Activity }
@@ -43,6 +43,11 @@ pub fn run<S: Sessions>(
   timeout: Duration,
 ) -> Trial? {
   claim if result is some(trial) { trial.order == order }
+
+  // An outcome has a reply to every step, so no read can go uncompared.
+  claim if is_order(order, script.step_counts()) and result?.ending is some(:finished(outcome)) {
+    outcome.replies.map(own => own.size) == script.step_counts()
+  }
 
   var events = List<Event>()
   var progress = script.sessions.map(session => Progress { steps: session.steps() })
@@ -89,6 +94,12 @@ fn Progress.activity(self, blockers: [Size]) -> Activity {
   }
 }
 
+// A step is only left waiting while some session has another to send.
+spec fn is_ready_or_answered(progress: [Progress]) -> Bool {
+  any own in progress { own.sent < own.steps.size }
+    or every own in progress { own.replies.size == own.sent }
+}
+
 fn drive<S: Sessions>(
   edit sessions: S,
   edit progress: [Progress],
@@ -105,11 +116,19 @@ fn drive<S: Sessions>(
   }
 
   claim if succeeds and result is :finished(_) { send_step.calls.size == order.size }
+  claim if succeeds
+      and result is :finished(outcome)
+      and every at, own in old progress { own.steps.size == turns_in(order, at) } {
+    outcome.replies.size == progress.size
+      and every at, own in outcome.replies { own.size == turns_in(order, at) }
+  }
 
   for turn, session in order {
     invariant every at, own in progress {
       own.steps == (old progress)[at].steps and own.sent == turns_in(order[..turn], at)
     }
+
+    invariant is_ready_or_answered(progress)
 
     step = progress[session].start_next() else return :impossible(latest_step(progress, session))
     send_step(edit sessions, session, step)
@@ -158,6 +177,8 @@ fn settle<S: Sessions>(
   claim every at, own in progress {
     own.steps == (old progress)[at].steps and own.sent == (old progress)[at].sent
   }
+
+  claim if succeeds and result.1 { is_ready_or_answered(progress) }
 
   deadline = Clock.monotonic() + timeout
   var patience = first_patience, previous = List<Activity>()
