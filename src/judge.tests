@@ -114,3 +114,15 @@ test "a run that's shared is shown with the names of the outcome's own transacti
   expect verdict_on(edit judge, ["get x; oops"], "a,a") == :passed(["a#1"])
   expect verdict_on(edit judge, ["oops; get x"], "a,a", 1ms) == :passed(["a#2"])
 }
+
+test "the order of the commits is tried first, however many orderings the budget leaves out" {
+  counter = "add x; get x;".repeat(4)
+  expect judged(counter, counter, "b,b,a,a,".repeat(4).trim_suffix(","), budget: 1) is :passed(_)
+}
+
+test "no more orderings are run once one has explained the outcome" {
+  var judge = Judge.new(100, jobs: 1)
+  sessions: [Str] = [reads_twice, "add x", "get y"]
+  expect verdict_on(edit judge, sessions, "a,a,a,b,c,a") == :passed(["a", "b", "c"])
+  expect judge.known.values().sum(runs => runs.size) == 2
+}

@@ -1,5 +1,5 @@
 import ./findings { Category }
-import ./outcome { Outcome, Reply, Row }
+import ./outcome { EngineError, Outcome, Reply, Row }
 import ./script { parse }
 import ./toy { ToyEngine, done, value }
 
@@ -59,6 +59,51 @@ test "a typo doesn't make a script pass" {
   findings =
     explore(ToyEngine {}, parse("[session a]\nbegin; gte x; commit\n[session b]\nadd x"), usual)
   expect findings.never_committed == ["a"] and findings.conclusion() is :inconclusive
+}
+
+test "a search that stopped early doesn't say that a transaction never commits" {
+  sample = parse("[session a]\nsleep 1; oops\n[session b]\nadd x")
+  findings =
+    tasks.limit_waits(1.5s, () => explore(ToyEngine {}, sample, Options { ..usual, jobs: 1 }))
+  expect findings.tried == 1 and findings.never_committed.is_empty()
+}
+
+// It can't clean up after a trial that has this many steps.
+data UntidyEngine { steps: Int }
+
+UntidyEngine is Engine {
+  fn attempt(self, script: Script, order: Order) -> Attempt {
+    var attempt = ToyEngine {}.attempt(script, order)
+    if order.size == @steps {
+      attempt.errors.push(EngineError { message: "a schema is left" })
+    }
+
+    attempt
+  }
+}
+
+test "a cleanup that fails is reported and stops the search, even after a one-at-a-time run" {
+  sample = parse("[session a]\nbegin; rollback\n[session b]\nadd x")
+  steps = each(3, 1)
+  findings = explore(UntidyEngine { steps }, sample, usual)
+  context = if steps == 1 { "running b one at a time: " } else { "" }
+  expect findings.errors == [EngineError { message: "{context}a schema is left" }]
+  expect findings.count(:undecided) == findings.tried and findings.conclusion() is :failed
+}
+
+// There are four orders, and each takes a second. Nothing commits, so judging them takes no time.
+fn seconds_to_explore(setup: Str, step: Str) -> Int {
+  sample = parse("[setup]\n{setup}\n[session a]\nbegin; sleep 1; rollback\n[session b]\n{step}")
+  started = Clock.monotonic()
+  _ = explore(ToyEngine {}, sample, usual)
+  (Clock.monotonic() - started).seconds()
+}
+
+test seconds_to_explore {
+  "", "oops"                                    => 1
+  "", "select PG_ADVISORY_LOCK(1)"              => 4
+  "", "set default_transaction_deferrable = on" => 4
+  "create function f() returns void return pg_advisory_lock(1)", "select f()" => 4
 }
 
 type Key = x | y
