@@ -44,3 +44,16 @@ test "a setup that fails is reported, and its schema is dropped too" {
   expect printed("begin; select 1/0; commit", "select 1")
     == "the setup's statement on line 2 failed: division by zero\n"
 }
+
+test "final rows include a materialized view's, and have each partition's and child's once" {
+  setup = """
+    create table z (n int) partition by list (n);
+    create table y partition of z default;
+    create table parent (n int);
+    create table child () inherits (parent);
+    insert into child values (2);
+    create materialized view filled as select 3;
+    create materialized view unfilled as select 4 with no data
+    """
+  expect printed(setup, "insert into z values (1)") == "child: 2\nfilled: 3\nparent: \ny: 1\n"
+}

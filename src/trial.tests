@@ -74,3 +74,29 @@ test "in any order, the engine gets each session's steps as they were written" {
     }
   }
 }
+
+test "a step is shown ahead of an earlier session's that it releases" {
+  expect run_toy(two_writers, [1, 1, 1, 0, 0, 1, 0]).events[5..7]
+    == [Event.answered(id(1, 3), done("COMMIT")), :answered(id(0, 1), done("UPDATE 1"))]
+}
+
+// The first time that it's asked, it says that the first session waits for the second.
+type Flickering { toy: Toy, was_asked: Bool = false }
+
+Flickering is Sessions {
+  fn send(edit self, session: Size, sql: Str) { @toy.send(session, sql) }
+  fn receive(edit self, patience: Duration) -> List<(Size, Reply)> { @toy.receive(patience) }
+  fn tables(edit self) -> List<Table> { @toy.tables() }
+
+  fn blockers(edit self) -> List<List<Size>> {
+    var blockers = @toy.blockers()
+    if not replace(edit @was_asked, true) { blockers[0].push(1) }
+    blockers
+  }
+}
+
+test "a wait that's only seen once doesn't make an order impossible" {
+  var engine = Flickering { toy: Toy.new(2) }
+  script = parse("[session a]\nsleep 1; get x\n[session b]\nadd x")
+  expect run(edit engine, script, [0, 0, 1], 5s)?.ending is some(:finished(_))
+}

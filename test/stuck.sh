@@ -38,6 +38,17 @@ write_script 'begin; update t set n = 1; commit' 'begin read only deferrable; ta
 expect_exit 0 script --isolation serializable --replay a,a,b,b,a,b
 expect_text 'b table t waits for a'
 
+# A step can wait for two sessions at once.
+write_script 'begin; table t; commit' 'begin; table t; commit'
+printf '[session c]\ntruncate t\n' >> script
+expect_exit 0 script --replay b,b,a,a,c,a,b
+expect_text 'c truncate t waits for a, b'
+
+# This error names the trial's own schema, which mustn't make each order's outcome a new one.
+write_script "begin; select current_schema::text::int; rollback" 'select 1'
+expect_exit 0 script
+expect_text '4 orders, 1 distinct outcome'
+
 write_script 'begin; copy t from stdin; rollback' 'copy t to stdout'
 expect_exit 0 script
 expect_text 'COPY 1 (0)'
@@ -57,15 +68,17 @@ expect_exit 2 script --jobs 1
 expect_counts '1 broken/1 never tried'
 
 write_script 'begin; lock t; select pg_sleep(600); commit' 'select 1'
-"$PROGRAM" script --timeout 30s > out 2> err &
+"$PROGRAM" script --timeout 60s --jobs 3 > out 2> err &
 running=$!
-for _ in $(seq 100); do
-  [ -z "$(query "select 1 from $our_sessions and wait_event = 'PgSleep'")" ] || break
+for _ in $(seq 200); do
+  asleep=$(query "select count(*) from $our_sessions and wait_event = 'PgSleep'")
+  [ "$asleep" -lt 3 ] || break
   sleep 0.1
 done
 kill -TERM "$running"
 code=0
 wait "$running" || code=$?
 [ "$code" = 143 ] || fail "expected the signal to end it, but got $code"
+[ "$asleep" = 3 ] || fail "expected 3 trials at once, but got $asleep"
 expect_counts '5 never tried'
 expect_clean
