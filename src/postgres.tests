@@ -57,3 +57,9 @@ test "final rows include a materialized view's, and have each partition's and ch
     """
   expect printed(setup, "insert into z values (1)") == "child: 2\nfilled: 3\nparent: \ny: 1\n"
 }
+
+// The catalog's index has these the other way round.
+test "tables are sorted by the names that are shown, however the engine lists them" {
+  expect printed(`create table a (n int); create table "b c" (n int)`, "select 1")
+    == "\"b c\": \na: \n"
+}
