@@ -111,7 +111,8 @@ fn Part.of(session: Session, replies: [Reply]) -> Part {
     invariant end == start_of(all, index)
     invariant part.has_failed_begin == any_begin_failed(all, replies, index)
     invariant kept.size == indexes.size and part.commits.size == kept.size
-    invariant part.replies.size == start_of(kept, kept.size)
+
+    // Each transaction that's been kept has the replies that it had in the whole session.
     invariant every at, from in indexes {
       all.get(from) == kept[at]
         and replies_to(kept, part.replies, at) == replies_to(all, replies, from)
@@ -120,8 +121,6 @@ fn Part.of(session: Session, replies: [Reply]) -> Part {
     own = replies[end..end + transaction.steps.size]
     end += own.size
     prove end == start_of(all, index + 1) and own == replies_to(all, replies, index)
-    prove committed_among(all, replies, index + 1)
-      == committed_among(all, replies, index) + if did_commit(own) { [index] } else { [] }
     if own is [:error(_, _), _, ..] { part.has_failed_begin = true }
     if not did_commit(own) { continue }
 
@@ -193,7 +192,6 @@ pub fn Committed.serial(self, ordering: Order) -> Serial {
   for turn, session in ordering {
     invariant taken.size == sessions.size
       and every at, count in taken { count == turns_in(ordering[..turn], at) }
-    invariant serial.order == serial_order(sessions, ordering[..turn])
 
     index = taken[session]
     taken[session] += 1
@@ -202,9 +200,6 @@ pub fn Committed.serial(self, ordering: Order) -> Serial {
   }
 
   proof runs_whole_transactions(sessions, ordering)
-  prove every at, session in sessions {
-    @script.step_counts()[at] == start_of(session.transactions, session.transactions.size)
-  }
 
   serial
 }

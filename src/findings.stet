@@ -115,20 +115,6 @@ pub fn Findings.untried(self) -> Nat {
 pub proof fn counts_add_up(findings: Findings) {
   claim Category.all.sum(category => orders_in(findings.by_ending.values(), category))
     == findings.tried
-
-  each_has_one_category(findings.by_ending.values())
-}
-
-proof fn each_has_one_category(found: [Finding]) {
-  claim orders_in(found, :passed)
-      + orders_in(found, :flagged)
-      + orders_in(found, :undecided)
-      + orders_in(found, :impossible)
-      + orders_in(found, :stuck)
-      + orders_in(found, :broken)
-    == found.sum(finding => finding.orders)
-
-  if found.size > 0 { each_has_one_category(found[..found.size - 1]) }
 }
 
 // Notes the transactions that should commit, but didn't in any outcome.

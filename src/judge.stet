@@ -31,6 +31,26 @@ spec fn is_kept_or_given(was: Outcome?, now: Outcome?, script: Script, order: Or
   now == was or (was is none and now is some(outcome) and engine_gave(script, order, outcome))
 }
 
+// Nothing that was remembered has changed.
+pub spec fn Judge.extends(self, earlier: Judge) -> Bool {
+  every script: Script {
+    every order: Order {
+      (was, now) = (earlier.run_of(script, order), @run_of(script, order))
+      (was?.outcome is none or now?.outcome == was?.outcome)
+        and (was?.repeat is none or now?.repeat == was?.repeat)
+    }
+  }
+}
+
+// The engine gave all that's remembered, during the call that this is said of.
+pub spec fn Judge.has_only_real_runs(self) -> Bool {
+  every script: Script {
+    every order: Order {
+      if @run_of(script, order)?.outcome is some(outcome) { engine_gave(script, order, outcome) }
+    }
+  }
+}
+
 // There are no errors if the task was canceled.
 pub data Stopped { errors: List<EngineError> }
 
@@ -195,7 +215,6 @@ fn run_all<E: Engine>(
   attempts = attempt_all(engine, committed.script, serials.map(serial => serial.order), jobs)
   var errors = List<EngineError>(), outcomes = List<Outcome?>()
   for at, attempt in attempts {
-    invariant outcomes.size <= at
     invariant if outcomes.size == at {
       every index, found in outcomes {
         if found is some(outcome) { attempts[index].trial?.ending == Ending.finished(outcome) }
@@ -213,28 +232,4 @@ fn run_all<E: Engine>(
 
   if not errors.is_empty() or outcomes.size < serials.size { fail Stopped { errors } }
   outcomes
-}
-
-pub spec fn Judge.extends(self, earlier: Judge) -> Bool {
-  every script: Script {
-    every order: Order {
-      (was, now) = (earlier.run_of(script, order), @run_of(script, order))
-      (was?.outcome is none or now?.outcome == was?.outcome)
-        and (was?.repeat is none or now?.repeat == was?.repeat)
-    }
-  }
-}
-
-pub proof fn support_lasts(earlier: Judge, later: Judge, committed: Committed, given: Verdict) {
-  require later.extends(earlier)
-  claim if earlier.supports(committed, given) { later.supports(committed, given) }
-}
-
-// The engine gave all that's remembered, during the call that this is said of.
-pub spec fn Judge.has_only_real_runs(self) -> Bool {
-  every script: Script {
-    every order: Order {
-      if @run_of(script, order)?.outcome is some(outcome) { engine_gave(script, order, outcome) }
-    }
-  }
 }

@@ -111,18 +111,7 @@ fn first_order(counts: [Size]) -> Order {
   }
 
   var first = Order()
-  for session, count in counts {
-    invariant rises_from(first, 0) and every turn in first { turn < session }
-    invariant every earlier in 0..session { turns_in(first, earlier) == counts[earlier] }
-
-    spec before = first
-    first.grow_by(count, session)
-    prove every other in 0..=session {
-      turns_in(first, other) == turns_in(before, other) + if other == session { count } else { 0 }
-    } by {
-      turns_after_run(before, first, session, other)
-    }
-  }
+  for session, count in counts { first.grow_by(count, session) }
 
   prove every other: Order {
     if is_order(other, counts) { not precedes(other, first) }
@@ -145,8 +134,6 @@ pub fn Orders.next_batch(edit self, size: Int) -> List<Order> {
 
   var batch = List<Order>()
   while batch.size < size and @remaining > 0 {
-    invariant @drawn == old @drawn + batch
-
     var order = @upcoming.take() else break
     batch.push(order)
     @remaining -= 1
@@ -179,7 +166,6 @@ fn Method.advance(
   match edit self {
     :in_sequence => {
       has_next = next_permutation(edit order)
-      proof orders_are_permutations(last, order, counts)
       prove every other: Order {
         if is_order(other, counts) {
           is_permutation(other, last)
@@ -187,7 +173,6 @@ fn Method.advance(
         }
       } by {
         orders_are_permutations(last, other, counts)
-        permutation_size(other, last)
         one_precedes(other, last)
       }
 
@@ -209,7 +194,6 @@ fn Method.advance(
         rng.shuffle(edit order)
       }
 
-      proof orders_are_permutations(last, order, counts)
       true
     }
   }
@@ -229,24 +213,18 @@ fn next_permutation(edit order: Order) -> Bool {
 
   spec before = order
   for tail in reverse 1..order.size {
-    invariant order == before and falls_from(order, tail - 1)
+    // The tail is already as late as it can be, so the turn before it has to change.
+    invariant falls_from(order, tail - 1)
 
     if order[tail - 1] < order[tail] {
       var larger = order.size - 1
-      while order[larger] <= order[tail - 1] {
-        invariant tail <= larger < order.size
-        invariant every at in larger + 1..order.size { order[at] <= order[tail - 1] }
-
-        larger -= 1
-      }
+      while order[larger] <= order[tail - 1] { larger -= 1 }
 
       order.swap(tail - 1, larger)
       spec swapped = order
-      prove falls_from(swapped, tail)
       order[tail..].reverse()
       proof reversed_tail(swapped, order, tail)
       prove is_permutation(order, before)
-      prove is_least_step(before, order, tail - 1)
       proof step_precedes(before, order, tail - 1)
       prove every other: Order {
         if is_permutation(other, before) and precedes(before, other) { not precedes(other, order) }

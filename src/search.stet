@@ -2,7 +2,7 @@
 import big { Nat }
 import tasks
 import ./committed { Committed, serial_order }
-import ./engine { Attempt, Engine, attempt_all, engine_gave, engine_ran }
+import ./engine { Attempt, Engine, attempt_all, engine_ran }
 import ./findings { Finding, Findings }
 import ./judge { Judge }
 import ./orders { Order, are_distinct_orders, is_order, order_count }
@@ -74,13 +74,8 @@ pub fn explore<E: Engine>(engine: E, script: Script, options: Options) -> Findin
   var search = Search.new(script, options, orders.total(counts))
   var source = orders.up_to(options.budget, counts, options.seed)
   while source.has_more() and search.can_go_on() {
-    spec trials = search.findings.trials
-
-    invariant source.counts == counts and search.findings.total.value() == order_count(counts)
-    invariant source.drawn.size + max(source.remaining, 0) <= max(options.budget, 0)
-    invariant every trial in trials { engine_ran(script, trial) }
-    invariant are_among(trials, source.drawn)
-    invariant search.script == script
+    // The trials so far are of distinct orders, and the judge has nothing that it made up.
+    invariant are_among(search.findings.trials, source.drawn)
     invariant search.judge.has_only_real_runs()
 
     spec earlier = source.drawn
@@ -92,28 +87,9 @@ pub fn explore<E: Engine>(engine: E, script: Script, options: Options) -> Findin
   }
 
   prove every committed: Committed {
-    every ordering: Order {
-      if search.judge.serial_run(committed, ordering)?.outcome is some(serial) {
-        engine_gave(committed.script, serial_order(committed.script.sessions, ordering), serial)
-      }
-    }
-  }
-
-  prove every committed: Committed {
-    every ordering: Order {
-      (not search.judge.has_explained(committed, ordering)
-          or was_compared(committed, ordering, true))
-        and (not search.judge.has_ruled_out(committed, ordering)
-          or was_compared(committed, ordering, false))
-    }
-  }
-
-  prove every committed: Committed {
     every given: Verdict {
       if search.judge.supports(committed, given) { is_right(committed, given) }
     }
-  } by {
-    unfold search.judge.supports(committed, given)
   }
 
   proof tried_of_all(search.findings.trials, source.drawn, counts)
@@ -180,8 +156,6 @@ fn Search.judge_outcomes<E: Engine>(edit self, engine: E) {
   claim @judge.follows_from(old @judge)
 
   for trial in @findings.unjudged() {
-    invariant @judge.follows_from(old @judge)
-
     if not @can_go_on() { return }
     @judge_outcome(engine, trial)
   }
@@ -195,7 +169,6 @@ fn Search.judge_outcome<E: Engine>(edit self, engine: E, trial: Trial) {
   :finished(outcome) = trial.ending else panic("only finished trials are judged")
   committed = Committed.of(@script, outcome)
   verdict = @judge.verdict(engine, committed, committed.in_commit_order(trial.events)) catch e {
-    proof all_support_lasts(old @judge, @judge, @script, @findings.by_ending)
     @findings.errors.extend(e.errors)
     return
   }

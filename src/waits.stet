@@ -48,12 +48,6 @@ fn has_deadlock(sessions: [Activity]) -> Bool {
     }
 
     for session, activity in sessions {
-      invariant if has_no_chain(sessions) {
-        every at, own in sessions {
-          is_free[at] or round + Int(at < session) < rounds_to_free(own)
-        }
-      }
-
       is_free[session] = if activity is :waiting(blockers) {
         blockers.all(blocker => is_free[blocker])
       } else {

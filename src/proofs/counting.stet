@@ -39,25 +39,11 @@ proof fn lists_only_orders(counts: [Int], sessions: Int) {
   rest = without_turn(counts, last)
   starts = listing(rest, counts.size)
   lists_only_orders(rest, counts.size)
-  prove every start in starts { is_order(start + [last], counts) } by {
-    with_last_turn(start, counts, last)
-  }
+  prove every start in starts { is_order(start + [last], counts) }
 
   ends = starts.map(start => start + [last])
-  prove every at, order in ends {
-    order[..order.size - 1] == starts[at] and order[order.size - 1] == last
-  }
 
   prove ends.all_distinct(order => order)
-}
-
-proof fn with_last_turn(start: [Int], counts: [Int], last: Int) {
-  require 0 <= last < counts.size
-  claim is_order(start + [last], counts) == is_order(start, without_turn(counts, last))
-
-  prove every session in 0..counts.size {
-    turns_in(start + [last], session) == turns_in(start, session) + Int(session == last)
-  }
 }
 
 proof fn lists_every_order(order: [Int], counts: [Int], sessions: Int) {
@@ -67,20 +53,14 @@ proof fn lists_every_order(order: [Int], counts: [Int], sessions: Int) {
   claim order.size == counts.sum()
   claim listing(counts, sessions).has(order)
 
-  if order.size == 0 {
-    prove every count in counts { count == 0 }
-    return
-  }
+  if order.size == 0 { return }
 
   start = order[..order.size - 1]
   last = order[order.size - 1]
   if last < sessions - 1 {
     lists_every_order(order, counts, sessions - 1)
   } else {
-    prove order == start + [last]
-    with_last_turn(start, counts, last)
     lists_every_order(start, without_turn(counts, last), counts.size)
-    prove counts[last] > 0
   }
 }
 
@@ -137,12 +117,7 @@ proof fn factorials_without_turn(counts: [Int], session: Int) {
   claim factorials(counts) == factorials(without_turn(counts, session)) * counts[session]
 
   last = counts.size - 1
-  if session < last {
-    factorials_without_turn(counts[..last], session)
-    prove without_turn(counts, session)[..last] == without_turn(counts[..last], session)
-  } else {
-    prove without_turn(counts, session)[..last] == counts[..last]
-  }
+  if session < last { factorials_without_turn(counts[..last], session) }
 }
 
 proof fn factorials_of_zeros(counts: [Int]) {
@@ -166,15 +141,10 @@ proof fn listing_size(counts: [Int], sessions: Int) {
   } else if sessions > 0 {
     last = sessions - 1
     listing_size(counts, last)
-    prove counts[..sessions].sum() == counts[..last].sum() + counts[last]
     if counts[last] > 0 {
       rest = without_turn(counts, last)
       listing_size(rest, counts.size)
       factorials_without_turn(counts, last)
-      prove listing(counts, sessions).size
-        == listing(counts, last).size + listing(rest, counts.size).size
-      prove listing(rest, counts.size).size * factorials(counts)
-        == factorial(counts.sum() - 1) * counts[last]
     }
   }
 }

@@ -49,40 +49,10 @@ proof fn orders_are_permutations(order: [Size], other: [Size], counts: [Size]) {
   require is_order(order, counts)
   claim is_order(other, counts) == is_permutation(other, order)
 
+  // `+ []` selects the `count_of` for proofs, which has no limit on sizes.
   prove every turn in other + order {
     (other + []).count_of(turn) == turns_in(other, turn)
       and (order + []).count_of(turn) == turns_in(order, turn)
-  } by {
-    turns_are_copies(other, turn)
-    turns_are_copies(order, turn)
-  }
-}
-
-// `+ []` selects the `count_of` for proofs, which has no limit on sizes.
-proof fn turns_are_copies(order: [Size], session: Size) {
-  claim (order + []).count_of(session) == turns_in(order, session)
-}
-
-// `longer` goes on from `order` with some turns of one session's.
-pub proof fn turns_after_run(order: [Size], longer: [Size], session: Int, other: Int) {
-  require order.is_prefix_of(longer), every at in order.size..longer.size { longer[at] == session }
-  claim turns_in(longer, other)
-    == turns_in(order, other) + if other == session { longer.size - order.size } else { 0 }
-
-  if longer.size > order.size {
-    turns_after_run(order, longer[..longer.size - 1], session, other)
-  }
-}
-
-proof fn rests_are_permutations(a: [Size], b: [Size]) {
-  require is_permutation(b, a), a.size > 0, b.size > 0, a[0] == b[0]
-  claim is_permutation(b[1..], a[1..])
-
-  prove a == [a[0]] + a[1..] and b == [a[0]] + b[1..]
-  prove every turn in b[1..] + a[1..] { b[1..].count_of(turn) == a[1..].count_of(turn) } by {
-    permutation_count_of(b, a, turn)
-    count_of_concat([a[0]], a[1..], turn)
-    count_of_concat([a[0]], b[1..], turn)
   }
 }
 
@@ -91,11 +61,7 @@ proof fn rising_is_first(order: [Size], other: [Size]) {
   claim not precedes(other, order)
 
   if order.size > 0 and other.size > 0 {
-    prove order.has(other[0])
-    if order[0] == other[0] {
-      rests_are_permutations(order, other)
-      rising_is_first(order[1..], other[1..])
-    }
+    if order[0] == other[0] { rising_is_first(order[1..], other[1..]) }
   }
 }
 
@@ -104,11 +70,7 @@ proof fn falling_is_last(order: [Size], other: [Size]) {
   claim not precedes(order, other)
 
   if order.size > 0 and other.size > 0 {
-    prove order.has(other[0])
-    if order[0] == other[0] {
-      rests_are_permutations(order, other)
-      falling_is_last(order[1..], other[1..])
-    }
+    if order[0] == other[0] { falling_is_last(order[1..], other[1..]) }
   }
 }
 
@@ -130,16 +92,11 @@ proof fn none_between(a: [Size], b: [Size], other: [Size], at: Int) {
 
   if not (precedes(a, other) and precedes(other, b)) { return }
   if at > 0 {
-    rests_are_permutations(a, b)
-    rests_are_permutations(a, other)
     none_between(a[1..], b[1..], other[1..], at - 1)
   } else {
-    prove a.has(other[0])
     if other[0] == a[0] {
-      rests_are_permutations(a, other)
       falling_is_last(a[1..], other[1..])
     } else {
-      rests_are_permutations(b, other)
       rising_is_first(b[1..], other[1..])
     }
   }

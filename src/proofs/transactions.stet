@@ -8,10 +8,6 @@ proof fn with_transaction(kept: [Transaction], reads: [Reply], added: Transactio
   claim every at in 0..kept.size {
     replies_to(kept + [added], reads + own, at) == replies_to(kept, reads, at)
   }
-
-  prove every at in 0..=kept.size {
-    start_of(kept + [added], at) == start_of(kept, at) and start_of(kept, at) <= reads.size
-  }
 }
 
 proof fn runs_whole_transactions(sessions: [Session], ordering: [Size]) {
@@ -29,13 +25,6 @@ proof fn runs_whole_transactions(sessions: [Session], ordering: [Size]) {
   before = serial_order(sessions, earlier)
   whole = serial_order(sessions, ordering)
   runs_whole_transactions(sessions, earlier)
-  prove before.is_prefix_of(whole) and every at in before.size..whole.size { whole[at] == last }
-  prove every at, session in sessions {
-    turns_in(whole, at) == start_of(session.transactions, turns_in(ordering, at))
-  } by {
-    orders.turns_after_run(before, whole, last, at)
-    prove turns_in(ordering, at) == turns_in(earlier, at) + Int(at == last)
-  }
 
   prove every at, session in sessions {
     is_between(session.transactions, turns_in(before, at))
@@ -48,9 +37,6 @@ proof fn runs_whole_transactions(sessions: [Session], ordering: [Size]) {
 
 proof fn starts_between(transactions: [Transaction], index: Int) {
   claim is_between(transactions, start_of(transactions, index))
-
-  prove start_of(transactions, index)
-    == start_of(transactions, min(max(index, 0), transactions.size))
 }
 
 proof fn with_run(sessions: [Session], order: [Size], longer: [Size], last: Size) {
@@ -58,16 +44,4 @@ proof fn with_run(sessions: [Session], order: [Size], longer: [Size], last: Size
   require every at, session in sessions { is_between(session.transactions, turns_in(order, at)) }
   require order.is_prefix_of(longer), every at in order.size..longer.size { longer[at] == last }
   claim is_one_at_a_time(sessions, longer)
-
-  prove every at, turn in longer {
-    every other, session in sessions {
-      other == turn or is_between(session.transactions, turns_in(longer[..at], other))
-    }
-  } by {
-    if at < order.size {
-      prove longer[..at] == order[..at] and turn == order[at]
-    } else {
-      orders.turns_after_run(order, longer[..at], last, other)
-    }
-  }
 }

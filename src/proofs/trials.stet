@@ -29,8 +29,6 @@ proof fn with_batch(trials: [Trial], drawn: [Order], attempts: [Attempt], batch:
 
   if batch.size == 0 { return }
   last = batch.size - 1
-  prove drawn + batch[..last] == (drawn + batch)[..drawn.size + last]
-  prove not (drawn + batch[..last]).has((drawn + batch)[drawn.size + last])
   with_batch(trials, drawn, attempts[..last], batch[..last])
 }
 
@@ -61,7 +59,5 @@ proof fn all_support_lasts(
     every committed: Committed {
       if earlier.supports(committed, finding.verdict) { later.supports(committed, finding.verdict) }
     }
-  } by {
-    judge.support_lasts(earlier, later, committed, finding.verdict)
   }
 }
