@@ -100,10 +100,22 @@ pub fn explore<E: Engine>(engine: E, script: Script, options: Options) -> Findin
 pub fn replay<E: Engine>(engine: E, script: Script, options: Options, order: Order) -> Findings {
   claim result.total.value() == 1 and result.tried <= 1
   claim every trial in result.trials { trial.order == order and engine_ran(script, trial) }
+  claim every ending, finding in result.by_ending {
+    if ending is :finished(outcome) and Committed.of(script, outcome) returns committed {
+      is_right(committed, finding.verdict)
+    }
+  }
 
   var search = Search.new(script, options, Nat.from_u64(1))
   search.record(attempt_all(engine, script, [order], search.jobs))
   search.judge_outcomes(engine)
+  prove search.judge.has_only_real_runs()
+  prove every committed: Committed {
+    every given: Verdict {
+      if search.judge.supports(committed, given) { is_right(committed, given) }
+    }
+  }
+
   search.findings
 }
 
