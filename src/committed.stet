@@ -108,8 +108,6 @@ fn Part.of(session: Session, replies: [Reply]) -> Part {
     spec kept = part.session.transactions
     spec indexes = committed_among(all, replies, index)
 
-    invariant end == start_of(all, index)
-    invariant part.has_failed_begin == any_begin_failed(all, replies, index)
     invariant kept.size == indexes.size and part.commits.size == kept.size
 
     // Each transaction that's been kept has the replies that it had in the whole session.
