@@ -22,6 +22,13 @@ write_script 'begin; lock t; select pg_sleep(600); commit' 'select 1'
 expect_exit 3 script --timeout 1s
 expect_counts '5 stuck'
 
+# This one catches every cancel, for a minute.
+write_script "do \$\$ begin lock t; while clock_timestamp() < now() + '60s' loop
+  begin perform pg_sleep(1); exception when query_canceled then null; end;
+end loop; end \$\$" 'select 1'
+expect_exit 3 script --timeout 1s
+expect_counts '2 stuck'
+
 # Whichever session gets the lock first keeps it.
 write_script 'select pg_advisory_lock(1)' 'select pg_advisory_lock(1)'
 expect_exit 3 script --timeout 1s
