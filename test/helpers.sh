@@ -39,3 +39,22 @@ expect_clean() {
     union all select query from $our_sessions")
   [ -z "$left" ] || fail "left behind: $left"
 }
+
+# Runs the program until $1 of its sessions meet the condition $2, and then sends it SIGTERM.
+expect_interrupted() {
+  sessions=$1 condition=$2
+  shift 2
+  "$PROGRAM" "$@" > out 2> err &
+  running=$!
+  for _ in $(seq 200); do
+    found=$(query "select count(*) from $our_sessions and $condition")
+    [ "$found" -lt "$sessions" ] || break
+    sleep 0.1
+  done
+  kill -TERM "$running"
+  code=0
+  wait "$running" || code=$?
+  [ "$code" = 143 ] || fail "expected the signal to end it, but got $code"
+  [ "$found" = "$sessions" ] || fail "expected $sessions with $condition, but got $found"
+  expect_clean
+}

@@ -75,17 +75,5 @@ expect_exit 2 script --jobs 1
 expect_counts '1 broken/1 never tried'
 
 write_script 'begin; lock t; select pg_sleep(600); commit' 'select 1'
-"$PROGRAM" script --timeout 60s --jobs 3 > out 2> err &
-running=$!
-for _ in $(seq 200); do
-  asleep=$(query "select count(*) from $our_sessions and wait_event = 'PgSleep'")
-  [ "$asleep" -lt 3 ] || break
-  sleep 0.1
-done
-kill -TERM "$running"
-code=0
-wait "$running" || code=$?
-[ "$code" = 143 ] || fail "expected the signal to end it, but got $code"
-[ "$asleep" = 3 ] || fail "expected 3 trials at once, but got $asleep"
+expect_interrupted 3 "wait_event = 'PgSleep'" script --timeout 60s --jobs 3
 expect_counts '5 never tried'
-expect_clean
