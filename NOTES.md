@@ -25,6 +25,7 @@
 - A script is refused if it leaves a transaction open, or has nested, chained or prepared ones. A `copy … from stdin` step fails.
 - A statement outside `begin` … `commit` counts as one transaction, even a `call` or `do` that commits inside.
 - A setup statement that fails stops the search. Setup, cleanup and the tool's own queries each get 30 seconds, or `--timeout` if that's longer.
+- In cleanup, a statement that outlasts half a second of cancels has its session terminated, over one more connection.
 - If the engine is gone and a schema can't be dropped, the error names the schema.
 - After an error or a signal, the report so far is still printed. Outcomes that weren't judged yet are undecided.
 - DATABASE_URL may have no option but an `sslmode` that allows a plain connection.

@@ -7,6 +7,7 @@ import ./scram
 import ./wire { Message }
 
 const cancel_interval = 100ms
+const cancels_before_terminating = 5
 const no_answer = EngineError { message: "the engine didn't answer in time" }
 
 pub type Connection {
@@ -65,22 +66,37 @@ pub fn Connection.query(edit self, sql: Str) -> Reply {
   @next_reply() else fail no_answer
 }
 
-// Cancels any statement in progress, and waits for the engine to hang up, since only then has it
+// Stops any statement in progress, and waits for the engine to hang up, since only then has it
 // rolled back and released the session's locks.
 pub fn Connection.close(self, address: settings.Postgres) {
   @socket.add(wire.terminate()) catch _ {}  // The read below tells whether the session is gone.
   Net.shutdown(@socket)
 
   // A cancel is lost if it comes before its statement has started, so it's repeated.
-  var patience = 1ms
+  var patience = 1ms, cancels = 0
   while not tasks.limit_waits(patience, () => @skip_to_end()) {
     if tasks.is_canceled() {
       fail EngineError { message: "the engine didn't end a session" }
     }
 
-    if @is_busy { @cancel(address) }
     patience = cancel_interval
+    if not @is_busy { continue }
+
+    // If the engine won't terminate it, a later cancel may still work.
+    if cancels == cancels_before_terminating {
+      @terminate(address) catch _ {}
+    }
+
+    @cancel(address)
+    cancels += 1
   }
+}
+
+// A statement can catch a cancel and go on, but it can't outlive its process.
+fn Connection.terminate(self, address: settings.Postgres) {
+  var other = Connection.open(address, [])
+  _ = other.query("select pg_terminate_backend({@process_id})")
+  other.close(address)
 }
 
 fn Connection.cancel(self, address: settings.Postgres) {
