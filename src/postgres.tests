@@ -63,3 +63,12 @@ test "tables are sorted by the names that are shown, however the engine lists th
   expect printed(`create table a (n int); create table "b c" (n int)`, "select 1")
     == "\"b c\": \na: \n"
 }
+
+test "final rows include those that row security hides" {
+  setup = """
+    create table t as select 1 as n;
+    alter table t enable row level security, force row level security;
+    create policy own on t using (current_setting('app.user', true) = 'ann')
+    """
+  expect printed(setup, "select 1") == "t: 1\n"
+}
