@@ -72,3 +72,24 @@ test "final rows include those that row security hides" {
     """
   expect printed(setup, "select 1") == "t: 1\n"
 }
+
+test "final rows are what's stored, whatever rules and settings the setup leaves" {
+  security = "alter table t enable row level security, force row level security"
+  rules = each(
+    "",
+    "alter table t enable row level security",
+    security,
+    "{security}; create policy few on t using (n > 2)",
+    "{security}; create policy few on t as restrictive using (n > 2); create policy p on t using (true)",
+  )
+  setting = each(
+    "",
+    "set extra_float_digits = -15",
+    "set row_security = off",
+    "set search_path = ''",
+    "set quote_all_identifiers = on",
+    "set default_transaction_read_only = on",
+  )
+  setup = "create table t (n float8); insert into t values (1.25), (2.5); {rules}; {setting}"
+  expect printed(setup, "select 1") == "t: 1.25 2.5\n"
+}
