@@ -18,6 +18,7 @@
 - A run is inconclusive if any order was undecided, stuck or never tried, if none passed, or if a transaction that's written to commit never did, as with a typo. A replay counts only its own order, and doesn't make that last check.
 - Outcomes are distinct if any reply or final row differs, even in a transaction that didn't commit. Each is shown with the first order that gave it, and flagged ones come last.
 - Rows are compared and shown sorted as text, even with `order by`.
+- Final rows are all that are stored, whatever row security would hide. A `set` in the setup lasts only until the setup ends.
 - Impossible orders are run up to the turn that can't be taken, and count against the budget. They're only shown if no other kind was found.
 - A wait only counts as blocked if it's for another session of the same trial. A blocked step's `lock_timeout` isn't waited for while another session could take a turn.
 - A script that mentions `advisory` or `deferrable` runs one trial at a time, since those waits cross schemas.

@@ -78,6 +78,8 @@ fn Sandbox.set_up(edit self, engine: Postgres, script: Script) {
     _ = @ask(step.sql, "the setup's statement on line {step.line}")
   }
 
+  // The setup's settings would otherwise change how the final rows are read.
+  _ = @ask("reset all", "ending the setup")
   for _ in script.sessions { @sessions.push(engine.connect(@schema, engine.isolation)) }
 }
 
@@ -158,14 +160,21 @@ Sandbox is Sessions {
 
   fn tables(edit self) -> List<Table> {
     listing = """
-      select quote_ident(relname) from pg_class
+      select quote_ident(relname), relrowsecurity from pg_class
       where relnamespace = '{@schema}'::regnamespace and relkind in ('r', 'm') and relispopulated
       """
 
     var tables = List<Table>()
     for row in @ask(listing, "listing the tables") {
-      [some(name)] = row else fail wire.malformed
-      tables.push(Table { name, rows: @ask("table only {@schema}.{name}", "reading {name}") })
+      [some(name), some(has_row_security)] = row else fail wire.malformed
+      path = "{@schema}.{name}"
+
+      // Policies can hide rows even from their owner. The sessions are done with them by now.
+      if has_row_security == "t" {
+        _ = @ask("alter table {path} disable row level security", "reading {name}")
+      }
+
+      tables.push(Table { name, rows: @ask("table only {path}", "reading {name}") })
     }
 
     tables.sorted_by(table => table.name)
