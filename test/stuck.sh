@@ -40,6 +40,11 @@ write_script 'select pg_try_advisory_xact_lock(1), pg_sleep(0.1)' 'select 1; sel
 expect_exit 0 script
 expect_text '3 orders, 1 distinct outcome'
 
+# They would also see each other's tables in the catalog.
+write_script "select count(*) from pg_tables where tablename = 't'" 'begin; select pg_sleep(0.1); rollback'
+expect_exit 0 script
+expect_text '4 orders, 1 distinct outcome'
+
 # A deferrable transaction waits for a snapshot, and not for a lock.
 write_script 'begin; update t set n = 1; commit' 'begin read only deferrable; table t; commit'
 expect_exit 0 script --isolation serializable --replay a,a,b,b,a,b
