@@ -21,7 +21,7 @@
 - Final rows are all that are stored, whatever row security would hide. A `set` in the setup lasts only until the setup ends.
 - Impossible orders are run up to the turn that can't be taken, and count against the budget. They're only shown if no other kind was found.
 - A wait only counts as blocked if it's for another session of the same trial. A blocked step's `lock_timeout` isn't waited for while another session could take a turn.
-- A script that mentions `advisory` or `deferrable` runs one trial at a time, since those waits cross schemas.
+- A script runs one trial at a time if it mentions something that the whole database shares: the catalog (`information_schema`, or a `pg_` name other than `pg_sleep`), advisory locks, `deferrable`, `concurrently`, `analyze`, `cluster`, `reindex`, `vacuum`, `database`, `extension`, `public`, `publication`, `role` or `schema`. One that shares anything else needs `--jobs 1`.
 - One-at-a-time runs don't count against `--budget`. An outcome that matches none of `--serial-budget` orderings, when there are more, is undecided. So is one in which a `begin` failed.
 - A script is refused if it leaves a transaction open, or has nested, chained or prepared ones. A `copy … from stdin` step fails.
 - A statement outside `begin` … `commit` counts as one transaction, even a `call` or `do` that commits inside.

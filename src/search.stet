@@ -6,6 +6,7 @@ import ./engine { Attempt, Engine, attempt_all, engine_ran }
 import ./findings { Finding, Findings }
 import ./judge { Judge }
 import ./orders { Order, are_distinct_orders, is_order, order_count }
+import ./reach
 import ./script { Script }
 import ./trial { Ending, Trial }
 import ./verdict { Verdict, same_reads_and_rows }
@@ -133,19 +134,13 @@ spec fn are_supported(judge: Judge, script: Script, by_ending: Map<Ending, Findi
 }
 
 fn Search.new(script: Script, options: Options, take total: Nat) -> Search {
-  jobs = if waits_across_schemas(script) { 1 } else { options.jobs }
+  jobs = if reach.shares_the_database(script) { 1 } else { options.jobs }
   Search {
     script,
     findings: Findings.new(total),
     judge: Judge.new(options.serial_budget, jobs),
     jobs,
   }
-}
-
-// Advisory locks and deferrable transactions would make trials wait for each other.
-fn waits_across_schemas(script: Script) -> Bool {
-  steps = script.setup + script.sessions.flat_map(session => session.steps())
-  steps.any(step => ["advisory", "deferrable"].any(word => step.sql.lower_ascii().contains(word)))
 }
 
 fn Search.can_go_on(self) -> Bool { @findings.errors.is_empty() and not tasks.is_canceled() }
