@@ -62,3 +62,10 @@ test "each mistake is reported with its line" {
     each("begin; commit and chain", "begin; prepare transaction 'x'")
   ) fails Mistake { line: 2, problem: :unsupported_end }
 }
+
+test "a rollback without its semicolon doesn't swallow the next statement" {
+  expect transaction_sizes("begin; select 1; rollback\nupdate t set n = 5;") fails Mistake {
+    line: 2,
+    ..,
+  }
+}
