@@ -69,3 +69,17 @@ test "a rollback without its semicolon doesn't swallow the next statement" {
     ..,
   }
 }
+
+type Word = work | transaction | no | chain | prepared | select | begin | commit | t
+
+// PostgreSQL's grammar is VERB [WORK | TRANSACTION] [AND [NO] CHAIN].
+test "a step only ends a transaction if that's the whole of it" (rest: List<Word>) {
+  verb = each("commit", "END", "rollback", "abort")
+  noun = each("", " work", " transaction")
+  ending = "{verb}{noun}{each("", " and no chain")}"
+  expect transaction_sizes("begin; {ending} -- done") == [2]
+
+  step = "{ending}\n{rest.map(word => word.name).join(" ")}"
+  is_whole = rest.is_empty() or (ending == verb and rest is [:work | :transaction])
+  expect (transaction_sizes("begin; {step}") catch _ { [] }) == if is_whole { [2] } else { [] }
+}
