@@ -23,7 +23,7 @@
 - A wait only counts as blocked if it's for another session of the same trial. A blocked step's `lock_timeout` isn't waited for while another session could take a turn.
 - A script runs one trial at a time if it mentions something that the whole database shares: the catalog (`information_schema`, or a `pg_` name other than `pg_sleep`), advisory locks, `deferrable`, `concurrently`, `analyze`, `cluster`, `reindex`, `vacuum`, `database`, `extension`, `public`, `publication`, `role` or `schema`. One that shares anything else needs `--jobs 1`.
 - One-at-a-time runs don't count against `--budget`. An outcome that matches none of `--serial-budget` orderings, when there are more, is undecided. So is one in which a `begin` failed.
-- A script is refused if it leaves a transaction open, or has nested, chained or prepared ones. A `copy … from stdin` step fails.
+- A script is refused if it leaves a transaction open, has nested, chained or prepared ones, or has more words after a `commit` or `rollback`. A `copy … from stdin` step fails.
 - A statement outside `begin` … `commit` counts as one transaction, even a `call` or `do` that commits inside.
 - A setup statement that fails stops the search. Setup, cleanup and the tool's own queries each get 30 seconds, or `--timeout` if that's longer.
 - In cleanup, a statement that outlasts half a second of cancels has its session terminated, over one more connection.

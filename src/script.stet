@@ -22,6 +22,7 @@ pub table Problem  | message: Str {
   nested_begin     | "a transaction is already open"
   stray_end        | "there's no transaction to end"
   unended          | "this transaction has no commit or rollback"
+  run_on_end       | "this commit or rollback has more after it: is a semicolon missing?"
   unsupported_end  | "chained and prepared transactions aren't supported"
 }
 
@@ -129,18 +130,25 @@ fn Section.steps(self) -> List<Step> {
   steps
 }
 
-type Role = begins | commits | rolls_back | unsupported | other
+type Role = begins | commits | rolls_back | runs_on | unsupported | other
 
 fn Step.role(self) -> Role {
   words = sql.words(@sql)
   match sql.transaction_control(@sql) else return :other {
     :begin => :begins
     :commit | :rollback if words is [.., "and", "chain"] => :unsupported
+    :commit | :rollback if not is_whole_ending(words) => :runs_on
     :commit => :commits
     :rollback => :rolls_back
     :prepare if words is [_, "transaction", "'"] => :unsupported
     :prepare | :savepoint | :rollback_to_savepoint => :other
   }
+}
+
+// The engine would refuse anything longer, and leave the transaction open.
+fn is_whole_ending(words: [Text]) -> Bool {
+  rest = if words is [_, "work" | "transaction", ..] { words[2..] } else { words[1..] }
+  rest is [] | ["and", "no", "chain"]
 }
 
 fn group_transactions(steps: [Step]) -> List<Transaction> {
@@ -154,6 +162,7 @@ fn group_transactions(steps: [Step]) -> List<Transaction> {
     line = step.line
     is_last = match step.role() {
       :unsupported => fail Mistake { line, problem: :unsupported_end }
+      :runs_on => fail Mistake { line, problem: :run_on_end }
       :begins if not open.is_empty() => fail Mistake { line, problem: :nested_begin }
       :commits | :rolls_back if open.is_empty() => fail Mistake { line, problem: :stray_end }
       :begins => false

@@ -66,7 +66,7 @@ test "each mistake is reported with its line" {
 test "a rollback without its semicolon doesn't swallow the next statement" {
   expect transaction_sizes("begin; select 1; rollback\nupdate t set n = 5;") fails Mistake {
     line: 2,
-    ..,
+    problem: :run_on_end,
   }
 }
 
