@@ -45,3 +45,15 @@ test "a changing read is flagged under read committed, and not under repeatable 
     expect run_command("good -j 1 --replay a,a,b,a,a --isolation repeatable-read").exit_code == 0
   })
 }
+
+test "a step that commits inside and then fails isn't flagged" {
+  text = """
+    [setup]
+    create table t as select 0 as n;
+    [session a]
+    do $$ begin update t set n = 1; commit; raise 'no'; end $$;
+    """
+  test_db.run(main, [], autostart: false, files: [("inner", text)], () => {
+    expect run_command("inner").exit_code == 3
+  })
+}
