@@ -24,7 +24,7 @@
 - A script runs one trial at a time if it mentions something that the whole database shares: the catalog (`information_schema`, or a `pg_` name other than `pg_sleep`), advisory locks, `deferrable`, `concurrently`, `analyze`, `cluster`, `reindex`, `vacuum`, `database`, `extension`, `public`, `publication`, `role` or `schema`. One that shares anything else needs `--jobs 1`.
 - One-at-a-time runs don't count against `--budget`. An outcome that matches none of `--serial-budget` orderings, when there are more, is undecided. So is one in which a `begin` failed.
 - A script is refused if it leaves a transaction open, has nested, chained or prepared ones, or has more words after a `commit` or `rollback`. A `copy … from stdin` step fails.
-- A statement outside `begin` … `commit` counts as one transaction, even a `call` or `do` that commits inside.
+- A statement outside `begin` … `commit` counts as one transaction. If one is a `call` or a `do`, and a procedure or `do` in the script has the word `commit` or `rollback`, an outcome that matches no ordering is undecided and not flagged.
 - A setup statement that fails stops the search. Setup, cleanup and the tool's own queries each get 30 seconds, or `--timeout` if that's longer.
 - In cleanup, a statement that outlasts half a second of cancels has its session terminated, over one more connection.
 - If the engine is gone and a schema can't be dropped, the error names the schema.

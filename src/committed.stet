@@ -13,6 +13,9 @@ pub type Committed {
 
   // The steps after a failed `begin` ran as transactions of their own, unlike what was written.
   pub readonly has_failed_begin: Bool,
+
+  // More may have committed, in smaller transactions than the ones that were written.
+  pub readonly may_end_inside_step: Bool,
   commits: List<List<Commit>>,
 }
   claim @commits.size == @script.sessions.size
@@ -79,12 +82,15 @@ pub fn Committed.of(script: Script, outcome: Outcome) -> Committed {
     any_begin_failed(session.transactions, outcome.replies[at], session.transactions.size)
   }
 
+  claim result.may_end_inside_step == script.may_end_inside_step()
+
   parts =
     List.filled_by(script.sessions.size, at => Part.of(script.sessions[at], outcome.replies[at]))
   Committed {
     script: Script { setup: script.setup, sessions: parts.map(part => part.session) },
     outcome: Outcome { replies: parts.map(part => part.replies), tables: outcome.tables },
     has_failed_begin: parts.any(part => part.has_failed_begin),
+    may_end_inside_step: script.may_end_inside_step(),
     commits: parts.map(part => part.commits),
   }
 }

@@ -113,12 +113,13 @@ pub fn Judge.verdict<E: Engine>(
   }
 
   claim if succeeds and not committed.has_failed_begin and order_count(counts) <= @budget {
-    result is :flagged(_) or any ordering: Order {
+    result is :flagged(_) or committed.may_end_inside_step or any ordering: Order {
       is_order(ordering, counts) and not @has_ruled_out(committed, ordering)
     }
   }
 
   claim if committed.has_failed_begin { succeeds and result is :undecided(_) }
+  claim if succeeds and committed.may_end_inside_step { result is not :flagged(_) }
 
   if committed.has_failed_begin { return :undecided(:failed_begin) }
 
@@ -146,7 +147,8 @@ pub fn Judge.verdict<E: Engine>(
   }
 
   if is_complete { @repeat(engine, committed, orderings) }
-  verdict.decide(observed, @runs(engine, committed, orderings), is_complete)
+  full = verdict.decide(observed, @runs(engine, committed, orderings), is_complete)
+  if full is :flagged(_) and committed.may_end_inside_step { :undecided(:inner_end) } else { full }
 }
 
 fn Judge.runs<E: Engine>(

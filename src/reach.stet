@@ -11,8 +11,7 @@ const shared_words: [Str] = [
 // Whether trials that ran side by side might see or wait for each other. A needless true only costs
 // time, so words count even in strings, which may hold a function's body.
 pub fn shares_the_database(script: Script) -> Bool {
-  steps = script.setup + script.sessions.flat_map(session => session.steps())
-  steps.any(step => sql.raw_words(step.sql).any(word => is_shared(word)))
+  script.statements().any(step => sql.raw_words(step.sql).any(word => is_shared(word)))
 }
 
 fn is_shared(word: Str) -> Bool {

@@ -60,6 +60,26 @@ pub fn Script.step_counts(self) -> List<Size> {
   @sessions.map(session => session.steps().size)
 }
 
+// The setup's statements, and then each session's.
+pub fn Script.statements(self) -> List<Step> {
+  @setup + @sessions.flat_map(session => session.steps())
+}
+
+// Whether a step that looks like one transaction may be several. Outside `begin` … `commit`, a `do`
+// or a procedure can commit or roll back, and go on.
+pub fn Script.may_end_inside_step(self) -> Bool {
+  transactions = @sessions.flat_map(session => session.transactions)
+  transactions.any(transaction => sql.words(transaction.steps[0].sql) is ["call" | "do", ..])
+    and @statements().any(step => step.is_routine_that_ends())
+}
+
+// A body is a string, so this looks inside those.
+fn Step.is_routine_that_ends(self) -> Bool {
+  words = sql.words(@sql)
+  (words is ["do", ..] or words.has("procedure"))
+    and sql.raw_words(@sql).any(word => word is "commit" | "rollback")
+}
+
 // A session's only transaction goes by the session's name. Others are numbered, as in "ann#2".
 pub fn Session.transaction_name(self, index: Size) -> Text {
   if @transactions.size == 1 { @name } else { "{@name}#{index + 1}" }

@@ -8,6 +8,7 @@ pub type Verdict =
 
 pub table Doubt | message: Str {
   failed_begin  | "a begin failed, so the transactions weren't the ones in the script"
+  inner_end     | "a step may commit or roll back inside, so its transactions can't be run apart"
   too_many      | "there are more one-at-a-time orderings than --serial-budget"
   unfinished    | "a one-at-a-time run didn't finish"
   unrepeatable  | "a one-at-a-time run gave other results when it was repeated"
