@@ -57,3 +57,19 @@ test "a step that commits inside and then fails isn't flagged" {
     expect run_command("inner").exit_code == 3
   })
 }
+
+test "a lost update doesn't pass because its table is in another schema" {
+  text = """
+    [setup]
+    drop table if exists public.t;
+    create table public.t as select 0 as n;
+    [session a]
+    begin; create temp table seen as table public.t;
+    update public.t set n = (select n + 1 from seen); commit;
+    [session b]
+    update public.t set n = n + 10;
+    """
+  test_db.run(main, [], autostart: false, files: [("outside", text)], () => {
+    expect run_command("outside --replay a,a,b,a,a").exit_code == 2
+  })
+}
