@@ -25,6 +25,7 @@
 - One-at-a-time runs don't count against `--budget`. An outcome that matches none of `--serial-budget` orderings, when there are more, is undecided. So is one in which a `begin` failed.
 - A script is refused if it leaves a transaction open, has nested, chained or prepared ones, or has more words after a `commit` or `rollback`. A `copy … from stdin` step fails.
 - A statement outside `begin` … `commit` counts as one transaction. If one is a `call` or a `do`, and a procedure or `do` in the script has the word `commit` or `rollback`, an outcome that matches no ordering is undecided and not flagged.
+- A table in another schema is noticed after the setup has run, by its name in a step or in a function, procedure, view or rule of the setup's. What the setup made there stays. One that's reached in another way, as by a function that was already in the database, goes unnoticed.
 - A setup statement that fails stops the search. Setup, cleanup and the tool's own queries each get 30 seconds, or `--timeout` if that's longer.
 - In cleanup, a statement that outlasts half a second of cancels has its session terminated, over one more connection.
 - If the engine is gone and a schema can't be dropped, the error names the schema.

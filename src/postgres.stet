@@ -6,12 +6,15 @@ import ./connection { Connection }
 import ./engine { Attempt, Engine }
 import ./orders { Order }
 import ./outcome { EngineError, Reply, Row, Table }
+import ./reach { TableName }
 import ./script { Script }
 import ./trial { Sessions }
 import ./wire
 
 // The least time that's allowed for setting up, for cleaning up, and for each query of our own.
 const housekeeping_time = 30s
+
+const schema_prefix = "interleave_"
 
 pub table Isolation | setting: Str {
   read_committed    | "read committed"
@@ -28,7 +31,7 @@ pub Postgres is Engine {
     // However a trial ends, its cleanup runs.
     claim Sandbox.clean_up called
 
-    schema = "interleave_{codec.hex(Random.bytes(8))}"
+    schema = "{schema_prefix}{codec.hex(Random.bytes(8))}"
     limit = @time_limit()
     var sandbox = Sandbox { schema, limit }
     var attempt = {
@@ -80,7 +83,26 @@ fn Sandbox.set_up(edit self, engine: Postgres, script: Script) {
 
   // The setup's settings would otherwise change how the final rows are read.
   _ = @ask("reset all", "ending the setup")
+  if reach.first_used(script, @outside_tables()) is some(table) {
+    problem = "is outside the trial's own schema, so it can't be reset or compared"
+    fail EngineError { message: "{table.schema}.{table.name} {problem}: leave out the schema" }
+  }
+
   for _ in script.sessions { @sessions.push(engine.connect(@schema, engine.isolation)) }
+}
+
+// The tables and views that are neither the engine's own nor a trial's.
+fn Sandbox.outside_tables(edit self) -> List<TableName> {
+  listing = """
+    select nspname, relname from pg_class join pg_namespace on pg_namespace.oid = relnamespace
+    where relkind in ('r', 'p', 'f', 'm', 'v')
+      and nspname !~ '^(pg_|information_schema$|{schema_prefix})'
+    """
+
+  @ask(listing, "listing the other schemas' tables").map(row => {
+    [some(schema), some(name)] = row else fail wire.malformed
+    TableName { schema, name }
+  })
 }
 
 fn Sandbox.clean_up(edit self, engine: Postgres) {
