@@ -78,6 +78,9 @@ pub spec fn Judge.supports(self, committed: Committed, given: Verdict) -> Bool {
   opaque
   counts = committed.script.sessions.map(session => session.transactions.size)
   match given {
+    // A step that's several transactions has more orderings than can be run.
+    :flagged(_) if committed.may_end_inside_step => false
+
     // Every ordering there is has twice given another result.
     :flagged(count) => count == order_count(counts) and every ordering: Order {
       if is_order(ordering, counts) { @has_ruled_out(committed, ordering) }
@@ -119,7 +122,6 @@ pub fn Judge.verdict<E: Engine>(
   }
 
   claim if committed.has_failed_begin { succeeds and result is :undecided(_) }
-  claim if succeeds and committed.may_end_inside_step { result is not :flagged(_) }
 
   if committed.has_failed_begin { return :undecided(:failed_begin) }
 

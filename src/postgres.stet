@@ -31,6 +31,12 @@ pub Postgres is Engine {
     // However a trial ends, its cleanup runs.
     claim Sandbox.clean_up called
 
+    // The trial is of this script and order, and only starts once this script's setup has
+    // succeeded.
+    claim before trial.run(_, asked, tried, _) {
+      asked == script and tried == order and Sandbox.set_up(script: script) returned _
+    }
+
     schema = "{schema_prefix}{codec.hex(Random.bytes(8))}"
     limit = @time_limit()
     var sandbox = Sandbox { schema, limit }

@@ -38,6 +38,7 @@ spec fn is_right(committed: Committed, given: Verdict) -> Bool {
   (given is not :flagged(_) or every ordering: Order {
     if is_order(ordering, counts) { was_compared(committed, ordering, false) }
   })
+    and (given is not :flagged(_) or not committed.may_end_inside_step)
     and (given is not :passed(_) or any ordering: Order {
       is_order(ordering, counts) and was_compared(committed, ordering, true)
     })

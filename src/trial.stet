@@ -44,6 +44,13 @@ pub fn run<S: Sessions>(
 ) -> Trial? {
   claim if result is some(trial) { trial.order == order }
 
+  // What's sent in a session's nth turn is the nth step that the script has for it.
+  claim before send_step(_, target, sent) {
+    order.get(send_step.calls.size) == target
+      and script.sessions[target].steps().get(turns_in(order[..send_step.calls.size], target))
+        == sent
+  }
+
   // An outcome has a reply to every step, so no read can go uncompared.
   claim if is_order(order, script.step_counts()) and result?.ending is some(:finished(outcome)) {
     outcome.replies.map(own => own.size) == script.step_counts()
